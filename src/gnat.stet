@@ -1,0 +1,105 @@
+// How the gnat walks, hops, falls and rides. A dark cell holds it up but never blocks it, so it can
+// hop up through a band or walk into one from the side.
+import ./grid { Cell }
+import ./pane { Pane }
+
+// A hop rises a row in each tick, and then hangs in the air.
+const rise_ticks = 3
+const hang_ticks = 2
+
+// How far the gnat reaches to keep its footing, nearest first. Negative is up or left.
+const ramp_rows = [0, -1, 1]
+const ride_rows = [0, -1, 1, -2, 2]
+const ride_columns = [0, -1, 1, -2, 2, -3, 3]
+
+pub table Heading | columns: Int {
+  left            | -1
+  still           | 0
+  right           | 1
+}
+
+// A terminal doesn't report that a key was released, so the gnat keeps its heading until it's given
+// another.
+pub data Gnat { cell: Cell, heading: Heading = :still, hop_ticks_left: Size = 0 }
+
+pub fn Gnat.is_standing(self, pane: Pane) -> Bool { not @is_rising() and pane.has_footing(@cell) }
+
+fn Gnat.is_rising(self) -> Bool { @hop_ticks_left > hang_ticks }
+
+pub fn Gnat.hop(edit self, pane: Pane) {
+  // There's no hopping off thin air.
+  claim pane.has_footing(@cell) or self == old self
+  claim @cell == old @cell
+
+  if pane.has_footing(@cell) { @hop_ticks_left = rise_ticks + hang_ticks }
+}
+
+// Returns the gnat one tick later, or none if it has fallen out of the window.
+pub fn Gnat.after_tick(self, pane: Pane) -> Gnat? {
+  // A gnat that's left alone stays if the cell below supports it, and otherwise drops into it.
+  claim if @heading is :still and @hop_ticks_left == 0 {
+    if @cell.moved(0, 1) is some(below) {
+      result?.cell == if pane.supports(below) { @cell } else { below }
+    } else {
+      result is none
+    }
+  }
+
+  // Whatever it's doing, it never sinks into a band or skips over one.
+  claim if result is some(next) and next.cell.row > @cell.row {
+    next.cell.row == @cell.row + 1 and not pane.supports(next.cell)
+  }
+
+  // Only a hop keeps it in the air.
+  claim if result is some(next) and @hop_ticks_left == 0 {
+    next.cell.row > @cell.row or pane.has_footing(next.cell)
+  }
+
+  ahead = @cell_ahead(pane)
+  if @is_rising() {
+    Gnat { ..self, cell: ahead.moved(0, -1) else ahead, hop_ticks_left: @hop_ticks_left - 1 }
+  } else if pane.has_footing(ahead) {
+    Gnat { ..self, cell: ahead, hop_ticks_left: 0 }
+  } else if @hop_ticks_left > 0 {
+    Gnat { ..self, cell: ahead, hop_ticks_left: @hop_ticks_left - 1 }
+  } else {
+    Gnat { ..self, cell: try ahead.moved(0, 1) }
+  }
+}
+
+// One step along the heading. The frame stops the gnat, and on foot it follows a ramp.
+fn Gnat.cell_ahead(self, pane: Pane) -> Cell {
+  if @heading is :still { return @cell }
+  ahead = @cell.moved(@heading.columns, 0) else return @cell
+  if @is_standing(pane) { nearest_perch(pane, ahead, ramp_rows) else ahead } else { ahead }
+}
+
+// Returns where the gnat is carried when the bands move from `before` to `after`. A flat band takes
+// it up or down, a steep one sweeps it sideways, and one that moves too far leaves it behind.
+pub fn Gnat.carried_to(self, before: Pane, after: Pane) -> Cell {
+  // Only a gnat that's on a band is carried, and never into thin air.
+  claim result == @cell or (before.has_footing(@cell) and after.has_footing(result))
+
+  if not @is_standing(before) { return @cell }
+  nearest_perch(after, @cell, ride_rows) else footing_beside(after, @cell) else @cell
+}
+
+fn nearest_perch(pane: Pane, from: Cell, reach: [Int]) -> Cell? {
+  claim if result is some(cell) {
+    pane.is_perch(cell) and any down in reach { cell.row == from.row + down }
+  }
+
+  for down in reach {
+    if from.moved(0, down) is some(cell) and pane.is_perch(cell) { return cell }
+  }
+
+  none
+}
+
+fn footing_beside(pane: Pane, from: Cell) -> Cell? {
+  for right in ride_columns {
+    if from.moved(right, 0) is some(cell) and pane.has_footing(cell) { return cell }
+  }
+
+  none
+}

@@ -1,0 +1,88 @@
+import ./moire { Mesh, Moire }
+
+fn pane_with(front: Mesh) -> Pane {
+  Pane { moire: Moire { back: Mesh { spacing: 1000 }, front } }
+}
+
+// In the middle columns, rows 4 to 6 and 11 to 13 are dark.
+const level = pane_with(Mesh { spacing: 1000, angle: 10 })
+const ramps = pane_with(Mesh { spacing: 1005, angle: 10 })
+
+// Columns 42 to 46 are dark.
+const pillars = pane_with(Mesh { spacing: 1020 })
+
+// Returns the gnat's cell after each tick, until it falls out.
+fn path(start: Gnat, pane: Pane, ticks: Size) -> List<Cell> {
+  var gnat = start, cells = List<Cell>()
+  for _ in 0..ticks {
+    gnat = gnat.after_tick(pane) else break
+    cells.push(gnat.cell)
+  }
+
+  cells
+}
+
+fn rows_of(cells: [Cell]) -> List<Int> { cells.map(cell => Int(cell.row)) }
+
+// Returns where a gnat ends up after the mesh slides by `notch` that many times.
+fn ride(from: Cell, start: Pane, notch: Int, times: Size) -> Cell {
+  var cell = from, pane = start
+  for _ in 0..times {
+    next = Pane { ..pane, moire: pane.moire.slid(notch) }
+    cell = Gnat { cell }.carried_to(pane, next)
+    pane = next
+  }
+
+  cell
+}
+
+test "it falls as far as the first band" {
+  expect rows_of(path(Gnat { cell: Cell(38, 7) }, level, 5)) == [8, 9, 10, 10, 10]
+}
+
+test "below the last band, it falls out of the window" {
+  expect rows_of(path(Gnat { cell: Cell(38, 14) }, level, 9)) == [15, 16, 17]
+}
+
+test "a band that the blind has covered holds nothing" {
+  covered = Pane { ..level, blind_rows: 7 }
+  expect path(Gnat { cell: Cell(38, 3) }, covered, 9).last() == Cell(38, 10)
+}
+
+test "a hop rises three rows, hangs and comes down" {
+  var gnat = Gnat { cell: Cell(38, 10) }
+  gnat.hop(level)
+  expect rows_of(path(gnat, level, 9)) == [9, 8, 7, 7, 7, 8, 9, 10, 10]
+}
+
+test "a hop climbs a pillar, as far as the top of the window" {
+  var gnat = Gnat { cell: Cell(44, 2) }
+  gnat.hop(pillars)
+  expect rows_of(path(gnat, pillars, 7)) == [1, 0, 0, 0, 0, 0, 0]
+}
+
+test "it walks until it meets the frame" {
+  expect path(Gnat { cell: Cell(38, 10), heading: :left }, level, 60).last()?.column == 0
+  expect path(Gnat { cell: Cell(38, 10), heading: :right }, level, 60).last()?.column == 75
+}
+
+test "it walks up and down a ramp without leaving it" {
+  up = path(Gnat { cell: Cell(38, 10), heading: :right }, ramps, 28)
+  down = path(Gnat { cell: Cell(38, 10), heading: :left }, ramps, 28)
+  expect up.last() == Cell(66, 6) and down.last() == Cell(10, 14)
+  expect (up + down).all(cell => ramps.is_perch(cell))
+}
+
+test "a level band is an elevator" {
+  expect ride(Cell(38, 10), level, 1, 16) == Cell(38, 2)
+  expect ride(Cell(38, 10), level, -1, 10) == Cell(38, 15)
+}
+
+test "a pillar sweeps it sideways" { expect ride(Cell(44, 8), pillars, 1, 20) == Cell(28, 8) }
+
+test "a turn carries it too" {
+  turned = Pane { moire: level.moire.turned(-2) }
+  expect Gnat { cell: Cell(38, 3) }.carried_to(level, turned) == Cell(38, 2)
+}
+
+test "a gnat in the air isn't carried" { expect ride(Cell(38, 8), level, 1, 2) == Cell(38, 8) }
