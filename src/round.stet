@@ -1,0 +1,130 @@
+// One try at a window: the jam, the blind and the clock.
+import ./gnat { Gnat, Heading }
+import ./grid { Cell }
+import ./pane { Pane }
+import ./windows { Window }
+
+// The clock counts ticks, so a slow terminal costs the player no time.
+pub const tick_length = 80ms
+
+const blind_time_per_row = 1s
+
+pub table Notch | count: Int {
+  back          | -1
+  forward       | 1
+}
+
+pub type Move = head(Heading) | hop | slide(Notch) | turn(Notch)
+
+// A round begins paused, so that the player can study the window.
+pub type Phase = paused | playing | won | fell | blind_came_down
+
+pub type Round {
+  pub readonly window: Window,
+  pub readonly pane: Pane,
+  pub readonly gnat: Gnat,
+  // The drops that are left.
+  pub readonly jam: List<Cell>,
+  pub readonly time: Duration = 0s,
+  pub readonly phase: Phase = :paused,
+}
+  // It's won exactly when no jam is left, and lost to the blind exactly when that covers a drop.
+  claim (@phase is :won) == @jam.is_empty()
+  claim (@phase is :blind_came_down) == @jam.any(drop => drop.row < @pane.blind_rows)
+
+pub fn Round.new(window: Window) -> Round {
+  claim result.jam == window.jam and result.pane.moire == window.moire
+
+  Round {
+    window,
+    pane: Pane { moire: window.moire },
+    gnat: Gnat { cell: window.start },
+    jam: window.jam,
+  }
+}
+
+pub fn Round.is_over(self) -> Bool { @phase is :won | :fell | :blind_came_down }
+
+pub fn Round.toggle_pause(edit self) {
+  if @is_over() { return }
+  @phase = if @phase is :paused { :playing } else { :paused }
+}
+
+// Any move starts the clock.
+pub fn Round.play(edit self, move: Move) {
+  claim if (old self).is_over() { self == old self }
+  claim @jam == (old @jam).filter(drop => not is_on_the_way(drop, old @gnat.cell, @gnat.cell))
+    or (old self).is_over()
+
+  // A slide is never refused, and nothing but a slide or a turn moves a mesh.
+  claim if not (old self).is_over() {
+    @pane.moire == match move {
+      :slide(notch) => (old @pane.moire).slid(notch.count)
+      :turn(notch) => (old @pane.moire).turned(notch.count)
+      :head(_) | :hop => old @pane.moire
+    }
+  }
+
+  if @is_over() { return }
+  @phase = :playing
+  (from, before) = (@gnat.cell, @pane)
+  match move {
+    :head(heading) => @gnat.heading = heading
+    :hop => @gnat.hop(before)
+    :slide(notch) => @pane.moire = before.moire.slid(notch.count)
+    :turn(notch) => @pane.moire = before.moire.turned(notch.count)
+  }
+
+  if @pane != before { @gnat.cell = @gnat.carried_to(before, @pane) }
+  @eat_jam_since(from)
+}
+
+pub fn Round.tick(edit self) {
+  claim @pane.moire == old @pane.moire
+  claim if old @phase is :playing { @time == old @time + tick_length } else { self == old self }
+
+  claim if old @phase is :playing and @phase is not :fell {
+    @jam == (old @jam).filter(drop => not is_on_the_way(drop, old @gnat.cell, @gnat.cell))
+  } else {
+    @jam == old @jam
+  }
+
+  if @phase is not :playing { return }
+  @time += tick_length
+  from = @gnat.cell
+  @gnat = @gnat.after_tick(@pane) else {
+    @phase = :fell
+    return
+  }
+
+  @eat_jam_since(from)
+  @lower_blind()
+}
+
+// How long it is until the blind covers the highest drop that's left.
+pub fn Round.time_left(self) -> Duration? {
+  highest = try @jam.min_by(drop => drop.row)
+  max(@window.blind_delay + blind_time_per_row * (highest.row + 1) - @time, 0s)
+}
+
+fn Round.lower_blind(edit self) {
+  require @phase is :playing | :won
+
+  @pane.blind_rows = max(@time - @window.blind_delay, 0s) / blind_time_per_row
+  if @jam.any(drop => @pane.is_covered(drop)) { @phase = :blind_came_down }
+}
+
+fn Round.eat_jam_since(edit self, from: Cell) {
+  require @phase is :playing
+
+  to = @gnat.cell
+  @jam.retain(drop => not is_on_the_way(drop, from, to))
+  if @jam.is_empty() { @phase = :won }
+}
+
+// A fast ride skips cells, so this covers all those between its ends. Cells are narrow, so the gnat
+// also reaches one column to each side.
+fn is_on_the_way(drop: Cell, from: Cell, to: Cell) -> Bool {
+  min(from.column, to.column) - 1 <= drop.column <= max(from.column, to.column) + 1
+    and min(from.row, to.row) <= drop.row <= max(from.row, to.row)
+}

@@ -1,0 +1,77 @@
+// The gnat starts on a level band, at column 8 of row 10.
+fn round_with(jam: List<Cell>) -> Round {
+  Round(Window { ..windows.kitchen, jam, blind_delay: 2s })
+}
+
+fn Round.wait(edit self, time: Duration) {
+  for _ in 0..time / tick_length { @tick() }
+}
+
+test "the clock starts at the first move, and stops for a pause" {
+  var round = Round(windows.kitchen)
+  round.wait(2s)
+  expect round.time == 0s
+
+  round.play(:hop)
+  round.wait(2s)
+  round.toggle_pause()
+  round.wait(2s)
+  expect round.time == 2s and round.phase is :paused
+}
+
+test "the last drop wins, and stops the clock" {
+  var round = round_with([Cell(12, 10), Cell(19, 10)])
+  round.play(:head(:right))
+  round.wait(400ms)
+  expect round.jam == [Cell(19, 10)] and round.phase is :playing
+
+  round.wait(1m)
+  expect round.phase is :won and round.time == 800ms
+}
+
+test "walking under a drop or over one doesn't collect it" {
+  var round = round_with([Cell(12, 9), Cell(14, 11)])
+  round.play(:head(:right))
+  round.wait(2s)
+  expect round.jam.size == 2
+}
+
+test "a fast ride collects the jam that it passes" {
+  var round = round_with([Cell(8, each(1..=9))])
+  for _ in 0..7 { round.play(:turn(:back)) }
+  for _ in 0..10 { round.play(:slide(:forward)) }
+  expect round.phase is :won
+}
+
+test "the round is lost when the blind covers a drop, just as the countdown ends" {
+  var round = round_with([Cell(60, 14), Cell(60, 3)])
+  expect round.time_left() == 6s
+
+  round.play(:hop)
+  round.wait(6s - tick_length)
+  expect round.phase is :playing and round.pane.blind_rows == 3
+
+  round.tick()
+  expect round.phase is :blind_came_down and round.time_left() == 0s
+}
+
+test "riding a band out of the bottom loses the round" {
+  var round = Round(windows.kitchen)
+  for _ in 0..16 { round.play(:slide(:back)) }
+  expect round.gnat.cell.row == 16  // This is the lowest row that has a cell below it.
+
+  round.wait(tick_length * 2)
+  expect round.phase is :fell
+}
+
+test "undoing slides restores the meshes, in whatever order" (notches: List<Notch>) {
+  var round = round_with([Cell(75, 17)])
+  for notch in notches { round.play(:slide(notch)) }
+  round.play(:hop)
+  round.play(:head(:left))
+  for notch in notches {
+    round.play(:slide(if notch is :back { :forward } else { :back }))
+  }
+
+  expect round.pane.moire == windows.kitchen.moire
+}
