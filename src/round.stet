@@ -36,10 +36,10 @@ pub fn Round.new(window: Window) -> Round {
   claim result.jam == window.jam and result.pane.moire == window.moire
 
   Round {
-    window,
+    window: copy window,
     pane: Pane { moire: window.moire },
     gnat: Gnat { cell: window.start },
-    jam: window.jam,
+    jam: copy window.jam,
   }
 }
 

@@ -1,0 +1,89 @@
+// Lays out what the terminal shows: a window in its frame, with lines of text above and below.
+// Nothing is written over a window, so every cell of it can always be seen.
+import extra/tui { Frame, Style }
+import ./app { App }
+import ./grid
+import ./picture
+import ./round { Round }
+
+pub const columns = grid.columns + 2
+pub const rows = grid.rows + 6
+
+const frame_top = 1
+const frame_bottom = frame_top + grid.rows + 1
+const message_row = rows - 2
+const keys_row = rows - 1
+
+const hurry_below = 5s
+
+const plain = Style {}
+const strong = Style { bold: true }
+const faint = Style { dim: true }
+const good = Style { color: :green, bold: true }
+const bad = Style { color: :red, bold: true }
+const wood = Style { color: :rgb(175, 120, 65) }
+
+const round_keys: [(Str, Str)] = [
+  ("←→", "walk"),
+  ("↓", "stop"),
+  ("↑", "hop"),
+  ("A D", "slide"),
+  ("W S", "turn"),
+  ("P", "pause"),
+  ("R", "retry"),
+  ("Esc", "quit"),
+]
+
+pub fn draw(app: App) -> Frame {
+  var frame = Frame.new((columns, rows))
+  draw_window(edit frame, app.round)
+  draw_status(edit frame, app.round)
+  (message, style) = round_message(app.round)
+  frame.put(1, message_row, message, style)
+  draw_keys(edit frame, round_keys)
+  frame
+}
+
+// The bottom edge is dotted, since there's no sill to land on.
+fn draw_window(edit frame: Frame, round: Round) {
+  frame.put(0, frame_top, "╔{"═".repeat(grid.columns)}╗", wood)
+  for row in frame_top + 1..frame_bottom {
+    frame.put(0, row, "║", wood)
+    frame.put(columns - 1, row, "║", wood)
+  }
+
+  frame.put(0, frame_bottom, "╙{"· ".repeat(grid.columns / 2)}╜", wood)
+  frame.put_frame(1, frame_top + 1, picture.paint(round))
+}
+
+fn draw_status(edit frame: Frame, round: Round) {
+  drops = round.window.jam.size
+  frame.put(1, 0, round.window.title, strong)
+  frame.put(14, 0, "Jam {drops - round.jam.size}/{drops}", plain)
+  frame.put(26, 0, "Time {stopwatch(round.time)}", plain)
+  if round.time_left() is some(left) {
+    style = if left < hurry_below { bad } else { plain }
+    frame.put(43, 0, "Blind in {left.ms().ceil_div(1000)} s", style)
+  }
+}
+
+fn round_message(round: Round) -> (Text, Style) {
+  match round.phase {
+    :paused if round.time > 0s => ("Paused. Any move carries on.", strong)
+    :paused | :playing => (round.window.hint, plain)
+    :won => ("All the jam in {stopwatch(round.time)}!", good)
+    :fell => ("The gnat fell out of the window. Press R to try again.", bad)
+    :blind_came_down => ("The blind came down on the jam. Press R to try again.", bad)
+  }
+}
+
+fn draw_keys(edit frame: Frame, keys: [(Str, Str)]) {
+  var column = 1
+  for (key, meaning) in keys {
+    frame.put(column, keys_row, key, strong)
+    frame.put(column + key.char_count() + 1, keys_row, meaning, faint)
+    column += "{key} {meaning}  ".char_count()
+  }
+}
+
+fn stopwatch(time: Duration) -> Text { "{time.float_seconds().to_fixed(2)} s" }
