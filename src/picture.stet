@@ -22,11 +22,17 @@ spec fn looks_light(color: Color) -> Bool {
   color is :rgb(red, green, blue) and red >= 150 and green >= 150 and blue >= 150
 }
 
-pub fn paint(round: Round) -> Frame {
+pub fn paint(round: Round) -> Frame { paint_cells(cell => tile_at(round, cell)) }
+
+pub fn paint_empty(pane: Pane, daylight: Daylight) -> Frame {
+  paint_cells(cell => scenery(pane, daylight, cell))
+}
+
+fn paint_cells(tile_for: fn(Cell) -> Tile) -> Frame {
   var frame = Frame.new((grid.columns, grid.rows))
   for row in 0..grid.rows {
     for column in 0..grid.columns {
-      tile = tile_at(round, Cell(column, row))
+      tile = tile_for(Cell(column, row))
       frame.put(column, row, "{tile.glyph}", tile.style)
     }
   }

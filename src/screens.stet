@@ -1,10 +1,12 @@
 // Lays out what the terminal shows: a window in its frame, with lines of text above and below.
-// Nothing is written over a window, so every cell of it can always be seen.
 import extra/tui { Frame, Style }
 import ./app { App }
 import ./grid
+import ./menu { Menu }
+import ./pane { Pane }
 import ./picture
 import ./round { Round }
+import ./windows
 
 pub const columns = grid.columns + 2
 pub const rows = grid.rows + 6
@@ -19,6 +21,7 @@ const hurry_below = 5s
 const plain = Style {}
 const strong = Style { bold: true }
 const faint = Style { dim: true }
+const chosen = Style { color: :yellow, bold: true }
 const good = Style { color: :green, bold: true }
 const bad = Style { color: :red, bold: true }
 const wood = Style { color: :rgb(175, 120, 65) }
@@ -31,21 +34,56 @@ const round_keys: [(Str, Str)] = [
   ("W S", "turn"),
   ("P", "pause"),
   ("R", "retry"),
-  ("Esc", "quit"),
+  ("Esc", "windows"),
 ]
+
+const menu_keys: [(Str, Str)] = [("↑↓", "choose"), ("Enter", "play"), ("Q", "quit")]
 
 pub fn draw(app: App) -> Frame {
   var frame = Frame.new((columns, rows))
-  draw_window(edit frame, app.round)
-  draw_status(edit frame, app.round)
-  (message, style) = round_message(app.round)
-  frame.put(1, message_row, message, style)
-  draw_keys(edit frame, round_keys)
+  match app.screen {
+    :menu(menu) => draw_menu(edit frame, menu)
+    :round(round) => draw_round(edit frame, round)
+  }
+
   frame
 }
 
+fn draw_menu(edit frame: Frame, menu: Menu) {
+  draw_window(edit frame, picture.paint_empty(Pane { moire: menu.preview }, menu.chosen.daylight))
+  card = menu_card(menu)
+  frame.put_frame((columns - card.columns) / 2, (frame_bottom + 2 - card.rows) / 2, card)
+  frame.put(
+    1,
+    message_row,
+    "A gnat stands only on the dark bands. Get the jam before the blind does.",
+    plain,
+  )
+  draw_keys(edit frame, menu_keys)
+}
+
+fn menu_card(menu: Menu) -> Frame {
+  var card = Frame.new((32, windows.all.size + 4))
+  card.put(4, 1, "RIDING THE INTERFERENCE", strong)
+  for index, window in windows.all {
+    (mark, style) = if window == menu.chosen { ("ж", chosen) } else { (" ", plain) }
+    card.put(2, 3 + index, "{mark} {window.title}", style)
+  }
+
+  card
+}
+
+// Nothing is written over the window, so every cell of it can always be seen.
+fn draw_round(edit frame: Frame, round: Round) {
+  draw_window(edit frame, picture.paint(round))
+  draw_status(edit frame, round)
+  (message, style) = round_message(round)
+  frame.put(1, message_row, message, style)
+  draw_keys(edit frame, round_keys)
+}
+
 // The bottom edge is dotted, since there's no sill to land on.
-fn draw_window(edit frame: Frame, round: Round) {
+fn draw_window(edit frame: Frame, inside: Frame) {
   frame.put(0, frame_top, "╔{"═".repeat(grid.columns)}╗", wood)
   for row in frame_top + 1..frame_bottom {
     frame.put(0, row, "║", wood)
@@ -53,7 +91,7 @@ fn draw_window(edit frame: Frame, round: Round) {
   }
 
   frame.put(0, frame_bottom, "╙{"· ".repeat(grid.columns / 2)}╜", wood)
-  frame.put_frame(1, frame_top + 1, picture.paint(round))
+  frame.put_frame(1, frame_top + 1, inside)
 }
 
 fn draw_status(edit frame: Frame, round: Round) {
@@ -71,7 +109,7 @@ fn round_message(round: Round) -> (Text, Style) {
   match round.phase {
     :paused if round.time > 0s => ("Paused. Any move carries on.", strong)
     :paused | :playing => (round.window.hint, plain)
-    :won => ("All the jam in {stopwatch(round.time)}!", good)
+    :won => ("All the jam in {stopwatch(round.time)}! Press Enter for the next window.", good)
     :fell => ("The gnat fell out of the window. Press R to try again.", bad)
     :blind_came_down => ("The blind came down on the jam. Press R to try again.", bad)
   }

@@ -5,6 +5,16 @@ import ./app { App, Command }
 import ./round
 import ./screens
 
+// The bands behind the menu move by a notch this often.
+const drift_period = 200ms
+
+table menu_command(key: Key) -> Command? {
+  :up                  => :choose(-1)
+  :down                => :choose(1)
+  :enter or :char(' ') => :start
+  else                 => none
+}
+
 table round_command(key: Key) -> Command? {
   :left             => :move(:head(:left))
   :right            => :move(:head(:right))
@@ -15,7 +25,8 @@ table round_command(key: Key) -> Command? {
   :char('s')        => :move(:turn(:back))
   :char('w')        => :move(:turn(:forward))
   :char('p')        => :pause
-  :char('r')        => :retry
+  :char('r')        => :start
+  :escape           => :leave
   else              => none
 }
 
@@ -29,13 +40,20 @@ pub fn show(edit app: App) {
     })
 
     ui.intercept_keys(event => event is :key(key, :plain) and press(edit app, ignoring_case(key)))
-    if app.round.phase is :playing and ui.every("tick", round.tick_length) { app.tick() }
+    if app.is_playing() and ui.every("tick", round.tick_length) { app.tick() }
+    if app.screen is :menu(_) and ui.every("drift", drift_period) { app.tick() }
   })
 }
 
-// Returns whether the key means anything.
+// Returns whether the key means anything. Q doesn't quit a round, since it's right beside A and W.
 fn press(edit app: App, key: Key) -> Bool {
-  if key is :escape { ui.quit() } else { app.apply(round_command(key) else return false) }
+  match app.screen {
+    :menu(_) if key is :char('q') | :escape => ui.quit()
+    :menu(_) => app.apply(menu_command(key) else return false)
+    :round(current) if current.phase is :won and key is :enter => app.apply(:start_next)
+    :round(_) => app.apply(round_command(key) else return false)
+  }
+
   true
 }
 
@@ -48,5 +66,5 @@ fn ask_for_room(edit app: App) {
   ui.text(
     "Make the terminal at least {screens.columns} by {screens.rows}, or press Ctrl-C to quit."
   )
-  if app.round.phase is :playing and ui.after("pause", 1ms) { app.apply(:pause) }
+  if app.is_playing() and ui.after("pause", 1ms) { app.apply(:pause) }
 }

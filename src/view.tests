@@ -1,13 +1,26 @@
 // A Session runs the view with no terminal.
+import ./windows
 
 const up = "\x1b[A"
 const down = "\x1b[B"
 const right = "\x1b[C"
 const left = "\x1b[D"
+const escape = "\x1b"
 
 type Player { app: App, session: ui.Session }
 
-fn Player.in_kitchen() -> Player { Player { app: App.new(), session: ui.Session.new((80, 24)) } }
+fn Player.new() -> Player { Player { app: App.new(), session: ui.Session.new((80, 24)) } }
+
+fn Player.in_kitchen() -> Player {
+  var player = Player()
+  player.press("\r")
+  player
+}
+
+fn Player.round(self) -> round.Round {
+  :round(current) = @app.screen else panic("the menu is showing")
+  current
+}
 
 fn Player.frame(edit self) -> tui.Frame {
   @session.render((edit provider) => with ui.View = edit provider { show(edit @app) })
@@ -41,7 +54,7 @@ test "the arrows walk the gnat and stop it" {
   player.wait(2)
   player.press(down)
   player.wait(11)
-  expect player.app.round.gnat.cell.column == 18
+  expect player.round().gnat.cell.column == 18
   expect player.sees("Jam 1/4") and player.sees("Time 2.00 s")
 }
 
@@ -49,13 +62,13 @@ test "up and space both hop" {
   var player = Player.in_kitchen()
   player.press(each(up, " "))
   player.wait(3)
-  expect player.app.round.gnat.cell.row == 7
+  expect player.round().gnat.cell.row == 7
 }
 
 test "the letters move the front mesh, even with Caps Lock on" {
   var player = Player.in_kitchen()
   player.press(each("dddawws", "DDDAWWS"))
-  front = player.app.round.pane.moire.front
+  front = player.round().pane.moire.front
   expect front.offset == 140 and front.angle == 11
 }
 
@@ -100,4 +113,61 @@ test "a terminal that's too small pauses the round" {
   player.session.resize((200, 60))
   player.wait(5)
   expect player.sees("Paused") and player.sees("Time 0.40 s")
+}
+
+test "the menu lists every window, in front of bands that drift" {
+  var player = Player()
+  before = player.frame().text()
+  expect windows.all.all(window => before.contains(window.title))
+
+  player.wait(10)
+  expect player.frame().text() != before
+}
+
+test "each window can be chosen, and its whole hint fits" {
+  index = each(0..windows.all.size)
+  var player = Player()
+  player.press(down.repeat(index) + "\r")
+  expect player.sees(windows.all[index].hint)
+
+  player.press(escape)
+  expect player.sees("ж {windows.all[index].title}")
+}
+
+test "above the first window is the last" {
+  var player = Player()
+  player.press(up)
+  expect player.sees("ж Skylight")
+}
+
+test "Q quits from the menu, but not from a round" {
+  var player = Player.in_kitchen()
+  player.press("q")
+  expect not player.session.has_quit()
+
+  player.press("{escape}q")
+  expect player.session.has_quit()
+}
+
+// This takes 59 ticks, which is 4.72 s.
+fn Player.win_kitchen(edit self) {
+  for (keys, ticks) in [
+    ("{right}", 13),
+    ("d".repeat(10), 15),
+    ("d".repeat(6), 15),
+    ("a".repeat(24), 16),
+  ] {
+    @press(keys)
+    @wait(ticks)
+  }
+}
+
+test "Enter goes on to the next window, but only after a win" {
+  var player = Player.in_kitchen()
+  player.press("\r")
+  player.win_kitchen()
+  expect player.sees("All the jam in 4.72 s")
+
+  player.press("\r")
+  expect player.sees("Pantry") and player.sees("Jam 0/6")
 }

@@ -140,3 +140,9 @@ const skylight = Window {
 
 // From the easiest to the hardest.
 pub const all: List<Window> = [kitchen, pantry, nursery, landing, bathroom, attic, skylight]
+
+// Returns the window that's this many places further on. After the last comes the first.
+pub fn Window.neighbor(self, places: Int) -> Window {
+  index = all.find(self) else panic("every window is in the list")
+  all[(index + places).floor_mod(all.size)]
+}
