@@ -1,4 +1,5 @@
 // The state of the whole game, and what the player can do to it. It knows nothing of the terminal.
+import ./best_times { BestTimes }
 import ./menu { Menu }
 import ./round { Move, Round }
 import ./windows { Window }
@@ -7,13 +8,17 @@ pub type Screen = menu(Menu) | round(Round)
 
 pub type Command = move(Move) | pause | start | start_next | leave | choose(places: Int)
 
-pub type App { pub readonly screen: Screen }
+pub type App { pub readonly screen: Screen, pub readonly best_times: BestTimes }
 
-pub fn App.new() -> App { App { screen: :menu(Menu(windows.kitchen)) } }
+pub fn App.new(take best_times: BestTimes) -> App {
+  App { screen: :menu(Menu(windows.kitchen)), best_times }
+}
 
 pub fn App.is_playing(self) -> Bool { @screen is :round(round) and round.phase is :playing }
 
 pub fn App.apply(edit self, command: Command) {
+  claim @keeps_fair_times(old @best_times)
+
   match command {
     :move(move) => if edit @screen is :round(round) { round.play(move) }
     :pause => if edit @screen is :round(round) { round.toggle_pause() }
@@ -22,12 +27,33 @@ pub fn App.apply(edit self, command: Command) {
     :leave => @screen = :menu(Menu(@window()))
     :choose(places) => @screen = :menu(Menu(@window().neighbor(places)))
   }
+
+  @record_any_win()
 }
 
 pub fn App.tick(edit self) {
+  claim @keeps_fair_times(old @best_times)
+
   match edit @screen {
     :menu(menu) => menu.tick()
     :round(round) => round.tick()
+  }
+
+  @record_any_win()
+}
+
+// A win always counts, for its own window and with its own time. Nothing else changes a best time.
+spec fn App.keeps_fair_times(self, before: BestTimes) -> Bool {
+  if @screen is :round(round) and round.phase is :won {
+    @best_times.is_after(before, round.window.title, round.time)
+  } else {
+    @best_times == before
+  }
+}
+
+fn App.record_any_win(edit self) {
+  if @screen is :round(round) and round.phase is :won {
+    @best_times.record(round.window.title, round.time)
   }
 }
 

@@ -7,6 +7,7 @@ import screen_io { ScreenIo }
 import terminal
 import extra/term_ui as ui
 import ./app { App }
+import ./best_times { BestTimes }
 import ./view
 
 // Slide one mesh across another, and ride the dark bands to the jam.
@@ -37,7 +38,7 @@ fn run_on_screen(edit app: App) -> ui.Ending {
 
 fn main() -> u8 {
   _ = cli.read<Options>("interference") catch e { return cli.report(e) }
-  var app = App.new()
+  var app = App(BestTimes {})
   ending = run_on_screen(edit app) catch e {
     return io.report(1, "interference: can't use the terminal: {e}")
   }

@@ -1,6 +1,7 @@
 // Lays out what the terminal shows: a window in its frame, with lines of text above and below.
 import extra/tui { Frame, Style }
 import ./app { App }
+import ./best_times { BestTimes }
 import ./grid
 import ./menu { Menu }
 import ./pane { Pane }
@@ -42,16 +43,16 @@ const menu_keys: [(Str, Str)] = [("↑↓", "choose"), ("Enter", "play"), ("Q", 
 pub fn draw(app: App) -> Frame {
   var frame = Frame.new((columns, rows))
   match app.screen {
-    :menu(menu) => draw_menu(edit frame, menu)
-    :round(round) => draw_round(edit frame, round)
+    :menu(menu) => draw_menu(edit frame, menu, app.best_times)
+    :round(round) => draw_round(edit frame, round, app.best_times.by_window.get(round.window.title))
   }
 
   frame
 }
 
-fn draw_menu(edit frame: Frame, menu: Menu) {
+fn draw_menu(edit frame: Frame, menu: Menu, best_times: BestTimes) {
   draw_window(edit frame, picture.paint_empty(Pane { moire: menu.preview }, menu.chosen.daylight))
-  card = menu_card(menu)
+  card = menu_card(menu, best_times)
   frame.put_frame((columns - card.columns) / 2, (frame_bottom + 2 - card.rows) / 2, card)
   frame.put(
     1,
@@ -62,22 +63,23 @@ fn draw_menu(edit frame: Frame, menu: Menu) {
   draw_keys(edit frame, menu_keys)
 }
 
-fn menu_card(menu: Menu) -> Frame {
+fn menu_card(menu: Menu, best_times: BestTimes) -> Frame {
   var card = Frame.new((32, windows.all.size + 4))
   card.put(4, 1, "RIDING THE INTERFERENCE", strong)
   for index, window in windows.all {
     (mark, style) = if window == menu.chosen { ("ж", chosen) } else { (" ", plain) }
     card.put(2, 3 + index, "{mark} {window.title}", style)
+    card.put(20, 3 + index, best_text(best_times.by_window.get(window.title)).pad_start(7), style)
   }
 
   card
 }
 
 // Nothing is written over the window, so every cell of it can always be seen.
-fn draw_round(edit frame: Frame, round: Round) {
+fn draw_round(edit frame: Frame, round: Round, best: Duration?) {
   draw_window(edit frame, picture.paint(round))
-  draw_status(edit frame, round)
-  (message, style) = round_message(round)
+  draw_status(edit frame, round, best)
+  (message, style) = round_message(round, best)
   frame.put(1, message_row, message, style)
   draw_keys(edit frame, round_keys)
 }
@@ -94,7 +96,7 @@ fn draw_window(edit frame: Frame, inside: Frame) {
   frame.put_frame(1, frame_top + 1, inside)
 }
 
-fn draw_status(edit frame: Frame, round: Round) {
+fn draw_status(edit frame: Frame, round: Round, best: Duration?) {
   drops = round.window.jam.size
   frame.put(1, 0, round.window.title, strong)
   frame.put(14, 0, "Jam {drops - round.jam.size}/{drops}", plain)
@@ -103,12 +105,18 @@ fn draw_status(edit frame: Frame, round: Round) {
     style = if left < hurry_below { bad } else { plain }
     frame.put(43, 0, "Blind in {left.ms().ceil_div(1000)} s", style)
   }
+
+  frame.put(63, 0, "Best {best_text(best)}", plain)
 }
 
-fn round_message(round: Round) -> (Text, Style) {
+fn round_message(round: Round, best: Duration?) -> (Text, Style) {
   match round.phase {
     :paused if round.time > 0s => ("Paused. Any move carries on.", strong)
     :paused | :playing => (round.window.hint, plain)
+    :won if best == round.time => (
+      "All the jam in {stopwatch(round.time)}, your best time! Press Enter for the next window.",
+      good,
+    )
     :won => ("All the jam in {stopwatch(round.time)}! Press Enter for the next window.", good)
     :fell => ("The gnat fell out of the window. Press R to try again.", bad)
     :blind_came_down => ("The blind came down on the jam. Press R to try again.", bad)
@@ -123,5 +131,7 @@ fn draw_keys(edit frame: Frame, keys: [(Str, Str)]) {
     column += "{key} {meaning}  ".char_count()
   }
 }
+
+fn best_text(best: Duration?) -> Text { best.map(time => stopwatch(time)) else "-" }
 
 fn stopwatch(time: Duration) -> Text { "{time.float_seconds().to_fixed(2)} s" }

@@ -1,4 +1,5 @@
 // A Session runs the view with no terminal.
+import ./best_times { BestTimes }
 import ./windows
 
 const up = "\x1b[A"
@@ -9,7 +10,9 @@ const escape = "\x1b"
 
 type Player { app: App, session: ui.Session }
 
-fn Player.new() -> Player { Player { app: App.new(), session: ui.Session.new((80, 24)) } }
+fn Player.new() -> Player {
+  Player { app: App(BestTimes {}), session: ui.Session.new((80, 24)) }
+}
 
 fn Player.in_kitchen() -> Player {
   var player = Player()
@@ -170,4 +173,25 @@ test "Enter goes on to the next window, but only after a win" {
 
   player.press("\r")
   expect player.sees("Pantry") and player.sees("Jam 0/6")
+}
+
+test "a faster win sets the best time, and a slower one or a fall doesn't" {
+  var player = Player.in_kitchen()
+  expect player.sees("Best -")
+
+  for (delay, message, best) in [
+    (2, "4.88 s, your best time!", "Best 4.88 s"),
+    (0, "4.72 s, your best time!", "Best 4.72 s"),
+    (1, "4.80 s!", "Best 4.72 s"),
+  ] {
+    player.press("r{down}")
+    player.wait(delay)
+    player.win_kitchen()
+    expect player.sees(message) and player.sees(best)
+  }
+
+  player.press("r" + "a".repeat(16))
+  player.wait(3)
+  player.press(escape)
+  expect player.sees("Kitchen          4.72 s")
 }
