@@ -8,7 +8,11 @@ pub type Screen = menu(Menu) | round(Round)
 
 pub type Command = move(Move) | pause | start | start_next | leave | choose(places: Int)
 
-pub type App { pub readonly screen: Screen, pub readonly best_times: BestTimes }
+pub type App {
+  pub readonly screen: Screen,
+  pub readonly best_times: BestTimes,
+  pub has_unsaved_times: Bool = false,
+}
 
 pub fn App.new(take best_times: BestTimes) -> App {
   App { screen: :menu(Menu(windows.kitchen)), best_times }

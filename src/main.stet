@@ -8,6 +8,7 @@ import terminal
 import extra/term_ui as ui
 import ./app { App }
 import ./best_times { BestTimes }
+import ./storage
 import ./view
 
 // Slide one mesh across another, and ride the dark bands to the jam.
@@ -16,6 +17,10 @@ data Options is cli.Cli {}
 // How long the program has to finish after a signal such as SIGTERM.
 const time_to_stop = 5s
 
+// `last_tried` is the best times as they were when they were loaded, or at the last try to save
+// them.
+type State { app: App, last_tried: BestTimes }
+
 fn screen_options() -> ui.Options {
   // Light and dark are the game itself and not a decoration, so even NO_COLOR can't turn them off.
   reported = terminal.palette(:output)
@@ -23,12 +28,27 @@ fn screen_options() -> ui.Options {
   ui.Options { palette, uses_mouse: false, uses_alt: false }
 }
 
+// Each new best time gets one try here, so that a bad disk can't keep stalling the game. One that
+// fails is tried again with the next, and at the end.
+fn autosave(folder: Path, edit state: State) {
+  if state.app.best_times != state.last_tried and ui.every("save", 1ms) {
+    state.last_tried = state.app.best_times
+    state.app.has_unsaved_times = false
+    storage.save(folder, state.app.best_times) catch _ { state.app.has_unsaved_times = true }
+  }
+}
+
 // Takes over the terminal, runs the view until it ends, and then puts the terminal back.
-fn run_on_screen(edit app: App) -> ui.Ending {
+fn run_on_screen(folder: Path, edit state: State) -> ui.Ending {
   (ending, received) = terminal.full_screen(time_to_stop, screen => with ScreenIo = screen.io() {
-    ui.run(edit app, screen_options(), (edit draft, edit provider) => with ui.View = edit provider {
-      view.show(edit draft)
-    })
+    ui.run(
+      edit state,
+      screen_options(),
+      (edit draft, edit provider) => with ui.View = edit provider {
+        view.show(edit draft.app)
+        autosave(folder, edit draft)
+      },
+    )
   })
 
   // If a signal stopped the program, it exits by that signal once main has returned.
@@ -38,12 +58,22 @@ fn run_on_screen(edit app: App) -> ui.Ending {
 
 fn main() -> u8 {
   _ = cli.read<Options>("interference") catch e { return cli.report(e) }
-  var app = App(BestTimes {})
-  ending = run_on_screen(edit app) catch e {
+  folder = storage.folder()
+  loaded = storage.load(folder) catch e {
+    return io.report(1, "interference: can't read {storage.file_in(folder).display()}: {e}")
+  }
+
+  var state = State { app: App(loaded), last_tried: loaded }
+  ending = run_on_screen(folder, edit state) catch e {
     return io.report(1, "interference: can't use the terminal: {e}")
   }
 
-  // Save the user's work however it ended, but act on what they chose only after a quit.
+  if state.app.has_unsaved_times or state.app.best_times != state.last_tried {
+    storage.save(folder, state.app.best_times) catch e {
+      return io.report(1, "interference: can't save the best times: {e}")
+    }
+  }
+
   match ending {
     :quit => 0
     :interrupted => 130  // as a shell reports Ctrl-C

@@ -1,38 +1,120 @@
-// These tests run the real main on a fake terminal. Time is simulated, so waiting takes no time.
-import sockets { FakeSignals }
-import system { FakeEnv, FakeLog, FakeStdin, FakeStdout }
-import unix { FakeTerminal }
-
-with Env = FakeEnv.new(),
-  Log = FakeLog.new(),
-  Signals = FakeSignals.new(),
-  Stdin = FakeStdin { input: [], stays_open: true },
-  Stdout, Console = FakeStdout.new(),
-  Terminal = FakeTerminal.new()
-
-test "Esc quits, and the terminal is put back" {
-  // If the key were lost, the program would rightly keep running.
-  run_as_written()
-  Stdin.after(1s, "d")
-  Stdin.after(2s, "\x1b")
-  expect main() == 0 and Terminal.mode is :normal
-  expect Stdout.out.contains("Kitchen")
+// These tests run the real main on a simulated machine, where waiting takes no time.
+import tasks
+import extra/tui
+import server/scenarios {
+  HostProcess, becomes_true, main_host, read_file, run_command, start_command, write_file,
 }
 
-test "Ctrl-C isn't a success" {
-  run_as_written()
-  Stdin.after(1s, "\x03")
-  expect main() == 130
+const saved_file = "/home/player/.local/state/interference/best-times.json"
+
+fn on_machine(settings: [Str] = [], scene: fn()) {
+  scenarios.run(main, autostart: false, settings: ["HOME=/home/player"] + settings, scene)
 }
 
-test "the terminal is put back after SIGTERM" {
-  run_as_written()  // If the signal were lost, the program would rightly keep running.
-  Signals.after(1s, :term)
-  _ = main()
-  expect Terminal.mode is :normal and Signals.exit_signal == :term
+fn screen_of(game: HostProcess) -> tui.Frame {
+  var emulator = tui.Pane.new(80, 24, 0)
+  _ = emulator.push(game.terminal_output().bytes)
+  emulator.frame(0)
 }
 
-test "it says so if there's no terminal" {
-  Terminal.attached = false
-  expect main() == 1 and Log.lines.any(line => line.contains("can't use the terminal"))
+// Types the keys, and waits for the screen to show the text.
+fn press(game: HostProcess, keys: Str, expected: Str) {
+  game.type_text(keys)
+  expect becomes_true(5s, () => screen_of(game).text().contains(expected))
+}
+
+fn start_game() -> HostProcess {
+  game = start_command("", has_terminal: true)
+  press(game, "", "RIDING THE INTERFERENCE")
+  game
+}
+
+// This takes 4.72 s after the delay.
+fn win_kitchen(game: HostProcess, delay: Duration = 0s) {
+  for (keys, time) in [
+    ("\rr\x1b[B", delay + 10ms),
+    ("\x1b[C", 1040ms),
+    ("d".repeat(10), 1200ms),
+    ("d".repeat(6), 1200ms),
+    ("a".repeat(24), 1400ms),
+  ] {
+    game.type_text(keys)
+    _ = tasks.sleep(time)
+  }
+
+  press(game, "", "All the jam")
+}
+
+fn quit(game: HostProcess) -> Int? {
+  game.type_text("\x1bq")
+  game.wait_for_exit(5s)
+}
+
+test "a best time is there in the next game, even after a kill" with scenarios {
+  on_machine(() => {
+    first = start_game()
+    win_kitchen(first)
+    first.signal(:kill)
+    expect read_file(saved_file) == `{"milliseconds":{"Kitchen":4720}}`
+    press(start_game(), "\r", "Best 4.72 s")
+  })
+}
+
+test "a slower win in another game doesn't replace the best time" with scenarios {
+  on_machine(() => {
+    (fast, slow) = (start_game(), start_game())
+    win_kitchen(fast)
+    win_kitchen(slow, delay: 800ms)
+    expect quit(fast) == 0 and quit(slow) == 0
+    expect read_file(saved_file) == `{"milliseconds":{"Kitchen":4720}}`
+  })
+}
+
+test "a time that can't be saved is reported, and tried again at the end" with scenarios {
+  has_room_later = each(true, false)
+  on_machine(() => {
+    game = start_game()
+    main_host().edit_disk(disk => { disk.free_bytes = 0 })
+    win_kitchen(game)
+    press(game, "", "couldn't be saved")
+    if has_room_later {
+      main_host().edit_disk(disk => { disk.free_bytes = 1 << 20 })
+      expect quit(game) == 0 and read_file(saved_file) == `{"milliseconds":{"Kitchen":4720}}`
+    } else {
+      expect quit(game) == 1 and game.terminal_output().contains("can't save the best times")
+    }
+  })
+}
+
+test "a damaged file of times is named, and left alone" with scenarios {
+  damaged = each("", "shopping list", `{"milliseconds":{"Kitchen":-1}}`)
+  on_machine(() => {
+    write_file(saved_file, damaged)
+    result = run_command("")
+    expect result.exit_code == 1 and result.stderr.contains(saved_file)
+    expect read_file(saved_file) == damaged
+  })
+}
+
+test "a game with no win saves nothing" with scenarios {
+  on_machine(() => {
+    game = start_game()
+    press(game, "\r" + "a".repeat(16), "The gnat fell")
+    expect quit(game) == 0 and read_file(saved_file) is none
+  })
+}
+
+test "Ctrl-C isn't a success" with scenarios {
+  on_machine(() => {
+    game = start_game()
+    game.type_text("\x03")
+    expect game.wait_for_exit(5s) == 130
+  })
+}
+
+test "it says so if there's no terminal" with scenarios {
+  on_machine(() => {
+    result = run_command("")
+    expect result.exit_code == 1 and result.stderr.contains("can't use the terminal")
+  })
 }

@@ -47,6 +47,10 @@ pub fn draw(app: App) -> Frame {
     :round(round) => draw_round(edit frame, round, app.best_times.by_window.get(round.window.title))
   }
 
+  if app.has_unsaved_times {
+    frame.put(21, frame_top, " Your best times couldn't be saved. ", bad)
+  }
+
   frame
 }
 

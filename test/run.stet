@@ -1,6 +1,4 @@
 // Types into the built program, PROGRAM, on a terminal of its own, and checks what it draws.
-//
-// Keep this to starting, a key or two and quitting. Test whole screens with a ui.Session.
 import exec
 import net
 import settings
@@ -22,6 +20,8 @@ fn main() {
     output: :terminal,
     rows: 24,
     columns: 80,
+    // This keeps it away from the real player's best times.
+    settings: [exec.EnvVar { name: "XDG_STATE_HOME", value: "." }],
     input_permit: exec.any_input(),
   }
 

@@ -1,0 +1,48 @@
+// Keeps the best times in a file, which several games may share.
+import io
+import json { Json }
+import settings
+import ./best_times { BestTimes }
+
+data Saved { milliseconds: Map<Text, Int> }
+  where milliseconds.all((_, best) => best >= 0), "a time is negative"
+
+Saved is Json { is_saved = true }
+
+pub fn folder() -> Path {
+  settings.path("XDG_STATE_HOME/interference")
+    else settings.path("LOCALAPPDATA/interference")
+    else settings.path("HOME/.local/state/interference")
+    else fail settings.invalid("HOME", "it isn't set")
+}
+
+pub fn file_in(folder: Path) -> Path { "{folder}/best-times.json" }
+
+pub fn load(folder: Path) -> BestTimes {
+  contents = io.read(file_in(folder)) catch io.Error { reason: :missing, .. } {
+    return BestTimes {}
+  }
+
+  decode(contents)
+}
+
+// Another game may have saved since this one loaded, so each window keeps the better of its times.
+pub fn save(folder: Path, times: BestTimes) {
+  io.make_private_folders(folder)
+  io.update(file_in(folder), wait: 2s, contents => {
+    var merged = if contents is some(bytes) { decode(bytes) } else { BestTimes {} }
+    for title, best in times.by_window { merged.record(title, best) }
+    encode(merged)
+  })
+}
+
+fn encode(times: BestTimes) -> List<u8> {
+  milliseconds = Map.of_pairs(times.by_window.map((title, best) => (title, best.ms())))
+  json.encode(Saved { milliseconds }).into_bytes()
+}
+
+fn decode(contents: [u8]) -> BestTimes {
+  saved = json.decode_saved<Saved>(contents)
+  times = saved.milliseconds.map((title, best) => (title, Duration.from_ms(best)))
+  BestTimes { by_window: Map.of_pairs(times) }
+}
