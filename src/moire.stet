@@ -88,6 +88,20 @@ pub fn Moire.turned(self, notches: Int) -> Moire {
 // The angle from the back mesh to the front one.
 pub fn Moire.turn(self) -> Int { @front.angle - @back.angle }
 
+// How far the bands go, as a multiple of a forward slide.
+pub data Travel { right: F64, up: F64 }
+
+// Returns none if the meshes match, since then there are no bands.
+pub fn Moire.band_travel(self) -> Travel? {
+  // This is how fast the front threads gain on the back ones, in the direction where that's
+  // fastest. The bands move in that direction until the gain has made up for the slide.
+  (front, back) = (@front.across(), @back.across())
+  right = F64(front.0 - back.0 * @front.spacing / @back.spacing) / F64(whole)
+  up = F64(front.1 - back.1 * @front.spacing / @back.spacing) / F64(whole)
+  squared = right * right + up * up
+  if squared == 0.0 { none } else { Travel { right: right / squared, up: up / squared } }
+}
+
 // Undoing a slide restores the meshes, and so the pattern, cell for cell.
 pub proof fn undoing_a_slide_restores_the_pattern(moire: Moire, notches: i32, cell: Cell) {
   claim moire.slid(notches).slid(-Int(notches)) == moire

@@ -2,6 +2,7 @@
 import extra/tui { Frame, Style }
 import ./app { App }
 import ./best_times { BestTimes }
+import ./gauge
 import ./grid
 import ./menu { Menu }
 import ./pane { Pane }
@@ -14,6 +15,7 @@ pub const rows = grid.rows + 6
 
 const frame_top = 1
 const frame_bottom = frame_top + grid.rows + 1
+const gauge_row = rows - 3
 const message_row = rows - 2
 const keys_row = rows - 1
 
@@ -83,6 +85,7 @@ fn menu_card(menu: Menu, best_times: BestTimes) -> Frame {
 fn draw_round(edit frame: Frame, round: Round, best: Duration?) {
   draw_window(edit frame, picture.paint(round))
   draw_status(edit frame, round, best)
+  frame.put(1, gauge_row, gauge.describe(round.pane.moire), Style { color: :cyan })
   (message, style) = round_message(round, best)
   frame.put(1, message_row, message, style)
   draw_keys(edit frame, round_keys)

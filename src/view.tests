@@ -73,6 +73,7 @@ test "the letters move the front mesh, even with Caps Lock on" {
   player.press(each("dddawws", "DDDAWWS"))
   front = player.round().pane.moire.front
   expect front.offset == 140 and front.angle == 11
+  expect player.sees("Slide 0.14 mm   Turn +1.1°")
 }
 
 test "A undoes D, down to each cell's colour" {
