@@ -3,10 +3,10 @@
 import ./moire { Moire, Travel }
 
 pub fn describe(moire: Moire) -> Text {
-  millimetres = (F64(moire.front.offset) / 1000.0).to_fixed(2)
+  millimeters = (F64(moire.front.offset) / 1000.0).to_fixed(2)
   sign = if moire.turn() < 0 { "-" } else { "+" }
   degrees = (F64(moire.turn().abs()) / 10.0).to_fixed(1)
-  "Slide {millimetres} mm   Turn {sign}{degrees}°   {effect_of_slide(moire)}"
+  "Slide {millimeters} mm   Turn {sign}{degrees}°   {effect_of_slide(moire)}"
 }
 
 fn effect_of_slide(moire: Moire) -> Text {

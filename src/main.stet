@@ -2,6 +2,7 @@
 //
 // Riding the Interference, a platform game on the bands of a moiré pattern.
 import cli
+import colors
 import io
 import screen_io { ScreenIo }
 import terminal
@@ -21,11 +22,10 @@ const time_to_stop = 5s
 // them.
 type State { app: App, last_tried: BestTimes }
 
-fn screen_options() -> ui.Options {
-  // Light and dark are the game itself and not a decoration, so even NO_COLOR can't turn them off.
+// Light and dark are the game itself and not a decoration, so even NO_COLOR can't turn them off.
+fn choose_palette() -> colors.ColorSupport {
   reported = terminal.palette(:output)
-  palette = if reported is :plain | :no_color { :ansi16 } else { reported }
-  ui.Options { palette, uses_mouse: false, uses_alt: false }
+  if reported is :plain | :no_color { :ansi16 } else { reported }
 }
 
 // Each new best time gets one try here, so that a bad disk can't keep stalling the game. One that
@@ -40,15 +40,13 @@ fn autosave(folder: Path, edit state: State) {
 
 // Takes over the terminal, runs the view until it ends, and then puts the terminal back.
 fn run_on_screen(folder: Path, edit state: State) -> ui.Ending {
+  palette = choose_palette()
+  options = ui.Options { palette, uses_mouse: false, uses_alt: false }
   (ending, received) = terminal.full_screen(time_to_stop, screen => with ScreenIo = screen.io() {
-    ui.run(
-      edit state,
-      screen_options(),
-      (edit draft, edit provider) => with ui.View = edit provider {
-        view.show(edit draft.app)
-        autosave(folder, edit draft)
-      },
-    )
+    ui.run(edit state, options, (edit draft, edit provider) => with ui.View = edit provider {
+      view.show(edit draft.app, palette)
+      autosave(folder, edit draft)
+    })
   })
 
   // If a signal stopped the program, it exits by that signal once main has returned.

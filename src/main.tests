@@ -4,6 +4,9 @@ import extra/tui
 import server/scenarios {
   HostProcess, becomes_true, main_host, read_file, run_command, start_command, write_file,
 }
+import ./grid
+import ./pane { Pane }
+import ./windows
 
 const saved_file = "/home/player/.local/state/interference/best-times.json"
 
@@ -117,4 +120,51 @@ test "it says so if there's no terminal" with scenarios {
     result = run_command("")
     expect result.exit_code == 1 and result.stderr.contains("can't use the terminal")
   })
+}
+
+// Judges a color as a terminal would show it, and returns none for one that's neither dark nor
+// light.
+fn shows_dark(color: tui.Color) -> Bool? {
+  match color {
+    :black | :numbered(0) | :numbered(16) | :numbered(232..=238) => true
+    :white | :numbered(7) | :numbered(15) | :numbered(248..=255) => false
+
+    // These are a cube, with six levels each of red, green and blue.
+    :numbered(n) if 17 <= n <= 231 and [36, 6, 1].all(step => (Int(n) - 16) / step % 6 >= 3) =>
+      false
+    :rgb(red, green, blue) if [red, green, blue].all(level => level < 80) => true
+    :rgb(red, green, blue) if [red, green, blue].all(level => level > 160) => false
+    else => none
+  }
+}
+
+test "every kind of terminal shows just the supporting cells as dark" with scenarios {
+  setting = each("COLORTERM=truecolor", "TERM=xterm-256color", "TERM=xterm", "NO_COLOR=1")
+  on_machine([setting], () => {
+    game = start_game()
+    for window in windows.all {
+      press(game, "\r", window.hint)
+      expect_picture_of(game, Pane { moire: window.moire })
+      game.type_text("\x1b")
+      press(game, "", "choose")
+      game.type_text("\x1b[B")
+    }
+
+    // Go back to the last window, and wait there for the blind.
+    game.type_text("\x1b[A\r\x1b[B")
+    _ = tasks.sleep(14s)
+    press(game, "", "The blind came down")
+    expect_picture_of(game, Pane { moire: windows.kitchen.neighbor(-1).moire, blind_rows: 2 })
+  })
+}
+
+fn expect_picture_of(game: HostProcess, pane: Pane) {
+  lines = screen_of(game).runs()
+  for row in 0..grid.rows {
+    colors =
+      lines[row + 2].flat_map(run => List.filled(run.text.char_count(), run.style.background))
+    for column in 0..grid.columns {
+      expect shows_dark(colors[column + 2]) == pane.supports(grid.Cell(column, row))
+    }
+  }
 }

@@ -1,7 +1,7 @@
 // Two meshes, and the bands that they make together. No band is ever stored: a cell's light is
 // worked out from the meshes each time that it's needed.
 //
-// Lengths are in micrometres, and angles in tenths of a degree.
+// Lengths are in micrometers, and angles in tenths of a degree.
 import ./grid { Cell }
 
 // How much of the window a cell covers. A terminal's cells are about twice as tall as they're wide.
@@ -33,7 +33,7 @@ pub data Mesh {
   spacing: Spacing,
   // From the middle of the window to the next thread. A whole spacing would be the same as none.
   offset: Int = 0,
-  // Anticlockwise from upright.
+  // Counterclockwise from upright.
   angle: Angle = 0,
 } where 0 <= offset < spacing
 
@@ -76,7 +76,7 @@ pub fn Moire.slid(self, notches: Int) -> Moire {
   Moire { ..self, front: Mesh { ..@front, offset } }
 }
 
-// Turns the front mesh anticlockwise about the middle of the window, as far as its stop allows.
+// Turns the front mesh counterclockwise about the middle of the window, as far as its stop allows.
 pub fn Moire.turned(self, notches: Int) -> Moire {
   claim result.back == @back
   claim result.front.spacing == @front.spacing and result.front.offset == @front.offset

@@ -1,4 +1,5 @@
 // Paints the inside of a window.
+import colors { ColorSupport }
 import extra/tui { Color, Frame, Style }
 import ./grid { Cell }
 import ./moire { Light, dark_below }
@@ -6,11 +7,8 @@ import ./pane { Pane }
 import ./round { Round }
 import ./windows { Daylight, Pale }
 
-// The grey at the edge of a band, from which the light rises to the window's daylight.
+// The gray at the edge of a band, from which the light rises to the window's daylight.
 const haze = 175
-
-// Up to this much light, the threads show as a fine grain.
-const grainy_below = 70
 
 data Tile { glyph: Char, style: Style }
 
@@ -22,22 +20,34 @@ spec fn looks_light(color: Color) -> Bool {
   color is :rgb(red, green, blue) and red >= 150 and green >= 150 and blue >= 150
 }
 
-pub fn paint(round: Round) -> Frame { paint_cells(cell => tile_at(round, cell)) }
-
-pub fn paint_empty(pane: Pane, daylight: Daylight) -> Frame {
-  paint_cells(cell => scenery(pane, daylight, cell))
+pub fn paint(round: Round, palette: ColorSupport) -> Frame {
+  paint_cells(palette, cell => tile_at(round, cell))
 }
 
-fn paint_cells(tile_for: fn(Cell) -> Tile) -> Frame {
+pub fn paint_empty(pane: Pane, daylight: Daylight, palette: ColorSupport) -> Frame {
+  paint_cells(palette, cell => scenery(pane, daylight, cell))
+}
+
+fn paint_cells(palette: ColorSupport, tile_for: fn(Cell) -> Tile) -> Frame {
   var frame = Frame.new((grid.columns, grid.rows))
   for row in 0..grid.rows {
     for column in 0..grid.columns {
       tile = tile_for(Cell(column, row))
-      frame.put(column, row, "{tile.glyph}", tile.style)
+      style = Style { ..tile.style, background: fitted_to(palette, tile.style.background) }
+      frame.put(column, row, "{tile.glyph}", style)
     }
   }
 
   frame
+}
+
+// With only 16 colors, the library would keep the hue, and turn a pale blue sky into a deep one.
+fn fitted_to(palette: ColorSupport, color: Color) -> Color {
+  claim if looks_dark(color) { looks_dark(result) }
+  claim if looks_light(color) { looks_light(result) }
+
+  if palette is :ansi256 | :true_color { return color }
+  if color is :rgb(_, green, _) and green < 128 { :rgb(0, 0, 0) } else { :rgb(229, 229, 229) }
 }
 
 // The gnat and the jam keep the background of their cell, so they never hide whether it's dark.
@@ -68,7 +78,7 @@ fn Tile.marked(self, glyph: Char, color: Color) -> Tile {
 }
 
 fn scenery(pane: Pane, daylight: Daylight, cell: Cell) -> Tile {
-  // These glyphs cover much of a cell, so their colour counts as well as the background's.
+  // Some of these glyphs cover much of a cell, so their color counts as well as the background's.
   claim if pane.supports(cell) {
     looks_dark(result.style.color)
   } else {
@@ -77,12 +87,16 @@ fn scenery(pane: Pane, daylight: Daylight, cell: Cell) -> Tile {
 
   if pane.is_covered(cell) { return blind_tile(is_hem: cell.row == pane.blind_rows - 1) }
   light = pane.moire.light(cell)
-  if light < dark_below { band_tile(light) } else { daylight_tile(light, daylight) }
+  if light < dark_below {
+    band_tile(light)
+  } else {
+    daylight_tile(light, daylight, thread_glyph(pane.moire.back.angle.floor_mod(1800)))
+  }
 }
 
 fn blind_tile(is_hem: Bool) -> Tile {
   style = Style { color: :rgb(205, 150, 150), background: :rgb(250, 205, 190) }
-  Tile { glyph: if is_hem { '▄' } else { '─' }, style }
+  Tile { glyph: if is_hem { '▼' } else { '─' }, style }
 }
 
 fn band_tile(light: Light) -> Tile {
@@ -91,11 +105,19 @@ fn band_tile(light: Light) -> Tile {
 
 fn slate(level: Int) -> Color { :rgb(u8(level), u8(level), u8(level + 8)) }
 
-fn daylight_tile(light: Light, daylight: Daylight) -> Tile {
+// The real threads are far finer than a cell, so this only shows which way they run.
+table thread_glyph(angle: Int) -> Char {
+  225..=674   => '\\'
+  675..=1124  => '═'
+  1125..=1574 => '/'
+  else        => '║'
+}
+
+fn daylight_tile(light: Light, daylight: Daylight, threads: Char) -> Tile {
   background =
     Color.rgb(lit(daylight.red, light), lit(daylight.green, light), lit(daylight.blue, light))
-  style = Style { color: :rgb(haze, haze, haze), background }
-  Tile { glyph: if light < grainy_below { '░' } else { ' ' }, style }
+  gray = u8(haze - 20 + (light - dark_below))
+  Tile { glyph: threads, style: Style { color: :rgb(gray, gray, gray), background } }
 }
 
 fn lit(full: Pale, light: Light) -> u8 {

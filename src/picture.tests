@@ -1,25 +1,25 @@
 import ./gnat { Gnat }
 
 fn glyph_at(round: Round, cell: Cell) -> Char {
-  paint(round).text().lines()[cell.row].char_list()[cell.column]
+  paint(round, :true_color).text().lines()[cell.row].char_list()[cell.column]
 }
 
 test "it shows the gnat on its band, and each drop of jam" {
   round = Round(windows.kitchen)
   expect glyph_at(round, Cell(8, 10)) == 'ж' and glyph_at(round, Cell(8, 11)) == '▓'
   expect round.jam.all(drop => glyph_at(round, drop) == '●')
-  expect paint(round).text().count("●") == round.jam.size
+  expect paint(round, :true_color).text().count("●") == round.jam.size
 }
 
 test "the blind hides the rows that it covers" {
   var round = Round(windows.Window { ..windows.kitchen, blind_delay: 0s })
   round.play(:hop)
   for _ in 0..25 { round.tick() }
-  lines = paint(round).text().lines().map(line => "{line}")
-  expect lines[0] == "─".repeat(76) and lines[1] == "▄".repeat(76)
+  lines = paint(round, :true_color).text().lines().map(line => "{line}")
+  expect lines[0] == "─".repeat(76) and lines[1] == "▼".repeat(76)
 }
 
-// A Frame joins neighbouring cells of one style into a run.
+// A Frame joins neighboring cells of one style into a run.
 fn backgrounds(runs: [tui.Run]) -> List<Color> {
   runs.flat_map(run => List.filled(run.text.char_count(), run.style.background))
 }
@@ -32,7 +32,7 @@ test "a gnat that's put on any cell of the picture stays there just if that's da
   for move in moves { played.play(move) }
   for _ in 0..ticks { played.tick() }
 
-  rows = paint(played).runs().map(runs => backgrounds(runs))
+  rows = paint(played, :true_color).runs().map(runs => backgrounds(runs))
   for row in 1..grid.rows {
     for column in 0..grid.columns {
       above = Cell(column, row - 1)

@@ -1,4 +1,5 @@
 // Lays out what the terminal shows: a window in its frame, with lines of text above and below.
+import colors { ColorSupport }
 import extra/tui { Frame, Style }
 import ./app { App }
 import ./best_times { BestTimes }
@@ -27,7 +28,7 @@ const faint = Style { dim: true }
 const chosen = Style { color: :yellow, bold: true }
 const good = Style { color: :green, bold: true }
 const bad = Style { color: :red, bold: true }
-const wood = Style { color: :rgb(175, 120, 65) }
+const wood = Style { color: :rgb(185, 145, 80) }
 
 const round_keys: [(Str, Str)] = [
   ("←→", "walk"),
@@ -42,11 +43,12 @@ const round_keys: [(Str, Str)] = [
 
 const menu_keys: [(Str, Str)] = [("↑↓", "choose"), ("Enter", "play"), ("Q", "quit")]
 
-pub fn draw(app: App) -> Frame {
+pub fn draw(app: App, palette: ColorSupport) -> Frame {
   var frame = Frame.new((columns, rows))
   match app.screen {
-    :menu(menu) => draw_menu(edit frame, menu, app.best_times)
-    :round(round) => draw_round(edit frame, round, app.best_times.by_window.get(round.window.title))
+    :menu(menu) => draw_menu(edit frame, menu, app.best_times, palette)
+    :round(round) =>
+      draw_round(edit frame, round, app.best_times.by_window.get(round.window.title), palette)
   }
 
   if app.has_unsaved_times {
@@ -56,8 +58,11 @@ pub fn draw(app: App) -> Frame {
   frame
 }
 
-fn draw_menu(edit frame: Frame, menu: Menu, best_times: BestTimes) {
-  draw_window(edit frame, picture.paint_empty(Pane { moire: menu.preview }, menu.chosen.daylight))
+fn draw_menu(edit frame: Frame, menu: Menu, best_times: BestTimes, palette: ColorSupport) {
+  draw_window(
+    edit frame,
+    picture.paint_empty(Pane { moire: menu.preview }, menu.chosen.daylight, palette),
+  )
   card = menu_card(menu, best_times)
   frame.put_frame((columns - card.columns) / 2, (frame_bottom + 2 - card.rows) / 2, card)
   frame.put(
@@ -82,8 +87,8 @@ fn menu_card(menu: Menu, best_times: BestTimes) -> Frame {
 }
 
 // Nothing is written over the window, so every cell of it can always be seen.
-fn draw_round(edit frame: Frame, round: Round, best: Duration?) {
-  draw_window(edit frame, picture.paint(round))
+fn draw_round(edit frame: Frame, round: Round, best: Duration?, palette: ColorSupport) {
+  draw_window(edit frame, picture.paint(round, palette))
   draw_status(edit frame, round, best)
   frame.put(1, gauge_row, gauge.describe(round.pane.moire), Style { color: :cyan })
   (message, style) = round_message(round, best)

@@ -1,4 +1,5 @@
 // Connects the keys and the passing time to the game, and puts it in the middle of the terminal.
+import colors { ColorSupport }
 import extra/term_ui as ui
 import extra/tui { Key }
 import ./app { App, Command }
@@ -31,12 +32,16 @@ table round_command(key: Key) -> Command? {
 }
 
 // This runs again after every key or timer, so it changes the state only inside a handler.
-pub fn show(edit app: App) {
+pub fn show(edit app: App, palette: ColorSupport) {
   ui.with_size((columns, rows) => {
     if columns < screens.columns or rows < screens.rows { return ask_for_room(edit app) }
 
     ui.canvas((edit frame) => {
-      frame.put_frame((columns - screens.columns) / 2, (rows - screens.rows) / 2, screens.draw(app))
+      frame.put_frame(
+        (columns - screens.columns) / 2,
+        (rows - screens.rows) / 2,
+        screens.draw(app, palette),
+      )
     })
 
     ui.intercept_keys(event => event is :key(key, :plain) and press(edit app, ignoring_case(key)))

@@ -26,7 +26,7 @@ fn Player.round(self) -> round.Round {
 }
 
 fn Player.frame(edit self) -> tui.Frame {
-  @session.render((edit provider) => with ui.View = edit provider { show(edit @app) })
+  @session.render((edit provider) => with ui.View = edit provider { show(edit @app, :true_color) })
 }
 
 fn Player.sees(edit self, text: Str) -> Bool { @frame().text().contains(text) }
@@ -76,7 +76,7 @@ test "the letters move the front mesh, even with Caps Lock on" {
   expect player.sees("Slide 0.14 mm   Turn +1.1°")
 }
 
-test "A undoes D, down to each cell's colour" {
+test "A undoes D, down to each cell's color" {
   var player = Player.in_kitchen()
   before = player.frame().runs()
   player.press("ddddd")

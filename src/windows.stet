@@ -2,7 +2,7 @@
 import ./grid { Cell }
 import ./moire { Mesh, Moire }
 
-// The colour of the light outside. It's always pale, so that it can't be taken for a dark band.
+// The color of the light outside. It's always pale, so that it can't be taken for a dark band.
 pub type Pale = Int where 190 <= it <= 255
 pub data Daylight { red: Pale, green: Pale, blue: Pale }
 
@@ -30,7 +30,7 @@ pub const kitchen = Window {
 const pantry = Window {
   title: "Pantry",
   hint: "Unequal meshes make ramps. S makes these steeper, and W flattens them.",
-  daylight: Daylight { red: 230, green: 255, blue: 228 },
+  daylight: Daylight { red: 215, green: 255, blue: 210 },
   moire: Moire { back: Mesh { spacing: 1000 }, front: Mesh { spacing: 1005, angle: 10 } },
   start: Cell(10, 14),
   jam: [Cell(24, 12), Cell(45, 9), Cell(66, 6), Cell(52, 1), Cell(8, 4), Cell(68, 14)],
@@ -40,7 +40,7 @@ const pantry = Window {
 const nursery = Window {
   title: "Nursery",
   hint: "These threads lie flat, so W and S rock the bands like a seesaw.",
-  daylight: Daylight { red: 255, green: 230, blue: 242 },
+  daylight: Daylight { red: 255, green: 220, blue: 245 },
   moire: Moire {
     back: Mesh { spacing: 1000, angle: 900 },
     front: Mesh { spacing: 984, offset: 350, angle: 900 },
@@ -53,7 +53,7 @@ const nursery = Window {
 const landing = Window {
   title: "Landing",
   hint: "Climb to the middle, then hold S until the stairs swing over and reverse.",
-  daylight: Daylight { red: 226, green: 244, blue: 255 },
+  daylight: Daylight { red: 205, green: 235, blue: 255 },
   moire: Moire {
     back: Mesh { spacing: 1000 },
     front: Mesh { spacing: 1010, offset: 350, angle: 8 },
@@ -75,7 +75,7 @@ const landing = Window {
 const bathroom = Window {
   title: "Bathroom",
   hint: "Hop up inside a pillar to climb it. A slide sweeps it across, and you too.",
-  daylight: Daylight { red: 226, green: 255, blue: 250 },
+  daylight: Daylight { red: 205, green: 255, blue: 245 },
   moire: Moire { back: Mesh { spacing: 1000 }, front: Mesh { spacing: 987 } },
   start: Cell(9, 14),
   jam: [
@@ -94,7 +94,7 @@ const bathroom = Window {
 const attic = Window {
   title: "Attic",
   hint: "The threads run askew, so a turn wheels floors into ramps, and then pillars.",
-  daylight: Daylight { red: 255, green: 238, blue: 226 },
+  daylight: Daylight { red: 255, green: 235, blue: 190 },
   moire: Moire {
     back: Mesh { spacing: 1000, angle: 450 },
     front: Mesh { spacing: 988, angle: 450 },
@@ -117,7 +117,7 @@ const attic = Window {
 const skylight = Window {
   title: "Skylight",
   hint: "One broad band, and a wild one. Take the high jam first: the blind is quick.",
-  daylight: Daylight { red: 236, green: 230, blue: 255 },
+  daylight: Daylight { red: 225, green: 215, blue: 255 },
   moire: Moire {
     back: Mesh { spacing: 1000 },
     front: Mesh { spacing: 1000, offset: 700, angle: -3 },
