@@ -52,7 +52,7 @@ const nursery = Window {
 
 const landing = Window {
   title: "Landing",
-  hint: "Climb to the middle, then hold S until the stairs swing over and reverse.",
+  hint: "Climb to the middle, then tap S until the stairs swing over and reverse.",
   daylight: Daylight { red: 205, green: 235, blue: 255 },
   moire: Moire {
     back: Mesh { spacing: 1000 },
@@ -99,7 +99,7 @@ const attic = Window {
     back: Mesh { spacing: 1000, angle: 450 },
     front: Mesh { spacing: 988, angle: 450 },
   },
-  start: Cell(38, 3),
+  start: Cell(45, 2),
   jam: [
     Cell(30, 1),
     Cell(14, 3),
