@@ -13,3 +13,19 @@
 4. I win a window exactly when my gnat has reached every drop of jam before the blind did.
 5. Only a win sets a best time, and a best time is never lost or made worse.
 6. Every window can be won, at a pace that a person can type.
+
+## Other rules
+- The gnat stands on the cell below it. Dark cells never block it, so it can be inside a band, and
+  can climb one by hopping. A hop rises three rows.
+- A moving band carries a gnat that's within two rows of its top. Otherwise the gnat keeps its place
+  while it has footing, and then shifts up to three columns to find some. A faster band leaves it.
+- The gnat collects a drop in its own row, from up to one column away.
+- The blind waits for a time that each window sets, and then covers a row each second. Covered cells
+  are light and hold nothing. The round is lost as soon as one drop is covered.
+- The clock starts at the first move, and counts ticks of 0.08 s. A terminal that becomes too small
+  pauses it.
+- Every window is open from the start.
+- The game is drawn in color even under NO_COLOR, since light and dark are its rules.
+- If the file of best times can't be read, the game says so, leaves it alone and exits with 1.
+- A best time is saved as soon as it's set. If that fails, the screen says so, and it's tried again
+  with the next best time and on quitting. If the last try fails, the game exits with 1.
