@@ -46,6 +46,8 @@ pub fn Round.new(window: Window) -> Round {
 pub fn Round.is_over(self) -> Bool { @phase is :won | :fell | :blind_came_down }
 
 pub fn Round.toggle_pause(edit self) {
+  claim @pane == old @pane and @gnat == old @gnat and @jam == old @jam and @time == old @time
+
   if @is_over() { return }
   @phase = if @phase is :paused { :playing } else { :paused }
 }
@@ -64,6 +66,9 @@ pub fn Round.play(edit self, move: Move) {
       :head(_) | :hop => old @pane.moire
     }
   }
+
+  // No move carries the gnat into thin air.
+  claim @gnat.cell == old @gnat.cell or @pane.has_footing(@gnat.cell)
 
   if @is_over() { return }
   @phase = :playing
@@ -87,6 +92,11 @@ pub fn Round.tick(edit self) {
     @jam == (old @jam).filter(drop => not is_on_the_way(drop, old @gnat.cell, @gnat.cell))
   } else {
     @jam == old @jam
+  }
+
+  // The gnat moves by the pane that the player was last shown.
+  claim if old @phase is :playing {
+    (old @gnat).after_tick(old @pane) == if @phase is :fell { none } else { some(@gnat) }
   }
 
   if @phase is not :playing { return }
