@@ -79,6 +79,7 @@ fn Gnat.cell_ahead(self, pane: Pane) -> Cell {
 pub fn Gnat.carried_to(self, before: Pane, after: Pane) -> Cell {
   // Only a gnat that's on a band is carried, and never into thin air.
   claim result == @cell or (before.has_footing(@cell) and after.has_footing(result))
+  claim result.row == @cell.row or result.column == @cell.column
 
   if not @is_standing(before) { return @cell }
   nearest_perch(after, @cell, ride_rows) else footing_beside(after, @cell) else @cell
@@ -86,7 +87,9 @@ pub fn Gnat.carried_to(self, before: Pane, after: Pane) -> Cell {
 
 fn nearest_perch(pane: Pane, from: Cell, reach: [Int]) -> Cell? {
   claim if result is some(cell) {
-    pane.is_perch(cell) and any down in reach { cell.row == from.row + down }
+    pane.is_perch(cell)
+      and cell.column == from.column
+      and any down in reach { cell.row == from.row + down }
   }
 
   for down in reach {

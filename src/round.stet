@@ -32,6 +32,18 @@ pub type Round {
   claim (@phase is :won) == @jam.is_empty()
   claim (@phase is :blind_came_down) == @jam.any(drop => drop.row < @pane.blind_rows)
 
+// The gnat collects a drop in its own row, from up to one column away.
+spec fn is_in_reach(drop: Cell, of: Cell) -> Bool {
+  drop.row == of.row and (drop.column - of.column).abs() <= 1
+}
+
+// A ride is straight up, down or across. It collects a drop if it does at its nearest cell.
+spec fn is_in_reach_of_ride(drop: Cell, from: Cell, to: Cell) -> Bool {
+  column = drop.column.clamp(min(from.column, to.column), max(from.column, to.column))
+  row = drop.row.clamp(min(from.row, to.row), max(from.row, to.row))
+  is_in_reach(drop, Cell(column, row))
+}
+
 pub fn Round.new(window: Window) -> Round {
   claim result.jam == window.jam and result.pane.moire == window.moire
 
@@ -55,7 +67,7 @@ pub fn Round.toggle_pause(edit self) {
 // Any move starts the clock.
 pub fn Round.play(edit self, move: Move) {
   claim if (old self).is_over() { self == old self }
-  claim @jam == (old @jam).filter(drop => not is_on_the_way(drop, old @gnat.cell, @gnat.cell))
+  claim @jam == (old @jam).filter(drop => not is_in_reach_of_ride(drop, old @gnat.cell, @gnat.cell))
     or (old self).is_over()
 
   // A slide is never refused, and nothing but a slide or a turn moves a mesh.
@@ -81,7 +93,7 @@ pub fn Round.play(edit self, move: Move) {
   }
 
   if @pane != before { @gnat.cell = @gnat.carried_to(before, @pane) }
-  @eat_jam_since(from)
+  @eat_jam_along(from, @gnat.cell)
 }
 
 pub fn Round.tick(edit self) {
@@ -89,7 +101,7 @@ pub fn Round.tick(edit self) {
   claim if old @phase is :playing { @time == old @time + tick_length } else { self == old self }
 
   claim if old @phase is :playing and @phase is not :fell {
-    @jam == (old @jam).filter(drop => not is_on_the_way(drop, old @gnat.cell, @gnat.cell))
+    @jam == (old @jam).filter(drop => not is_in_reach(drop, @gnat.cell))
   } else {
     @jam == old @jam
   }
@@ -101,13 +113,13 @@ pub fn Round.tick(edit self) {
 
   if @phase is not :playing { return }
   @time += tick_length
-  from = @gnat.cell
   @gnat = @gnat.after_tick(@pane) else {
     @phase = :fell
     return
   }
 
-  @eat_jam_since(from)
+  // A step skips no cell, and doesn't touch the corners that it passes.
+  @eat_jam_along(@gnat.cell, @gnat.cell)
   @lower_blind()
 }
 
@@ -124,10 +136,10 @@ fn Round.lower_blind(edit self) {
   if @jam.any(drop => @pane.is_covered(drop)) { @phase = :blind_came_down }
 }
 
-fn Round.eat_jam_since(edit self, from: Cell) {
+fn Round.eat_jam_along(edit self, from: Cell, to: Cell) {
   require @phase is :playing
+  proved require from.row == to.row or from.column == to.column
 
-  to = @gnat.cell
   @jam.retain(drop => not is_on_the_way(drop, from, to))
   if @jam.is_empty() { @phase = :won }
 }

@@ -75,3 +75,28 @@ test "undoing slides restores the meshes, in whatever order" (notches: List<Notc
 
   expect round.pane.moire == windows.kitchen.moire
 }
+
+test "the gnat reaches one column to each side, and no further" {
+  column = each(3..=13)
+  var round = round_with([Cell(column, 10)])
+  round.play(:head(:still))
+  round.wait(400ms)
+  expect (round.phase is :won) == (7 <= column <= 9)
+}
+
+// It rises through (9, 9), (10, 8) and (11, 7), so each of these is two columns from it.
+test "a diagonal step reaches no further than a straight one" {
+  var round = round_with([each(Cell(10, 10), Cell(7, 9), Cell(11, 9), Cell(8, 8))])
+  round.play(:head(:right))
+  round.play(:hop)
+  round.wait(tick_length * 3)
+  expect round.gnat.cell == Cell(11, 7) and round.jam.size == 1
+}
+
+test "walking up a ramp collects the jam that lies along it" {
+  (window, drops) = each((windows.all[1], 3), (windows.all[3], 4))
+  var round = Round(window)
+  round.play(:head(:right))
+  round.wait(5s)
+  expect window.jam.size - round.jam.size == drops
+}

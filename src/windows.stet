@@ -60,11 +60,11 @@ const landing = Window {
   },
   start: Cell(19, 15),
   jam: [
-    Cell(28, 12),
+    Cell(27, 12),
     Cell(38, 8),
     Cell(28, 5),
     Cell(18, 1),
-    Cell(48, 5),
+    Cell(47, 5),
     Cell(58, 1),
     Cell(48, 12),
     Cell(58, 15),
