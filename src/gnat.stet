@@ -81,15 +81,61 @@ pub fn Gnat.carried_to(self, before: Pane, after: Pane) -> Cell {
   claim result == @cell or (before.has_footing(@cell) and after.has_footing(result))
   claim result.row == @cell.row or result.column == @cell.column
 
+  // It's never thrown far, and never pulled out of the three ticks in which a hop rises.
+  claim (result.row - @cell.row).abs() <= 2 and (result.column - @cell.column).abs() <= 3
+  claim if @hop_ticks_left > 2 { result == @cell }
+
+  // It goes to the nearest top of a band within two rows, or else to the nearest footing within
+  // three columns. If there's neither, it's left where it is.
+  claim if @hop_ticks_left <= 2 and before.has_footing(@cell) {
+    if has_perch_within(after, @cell, 2) {
+      result.column == @cell.column
+        and after.is_perch(result)
+        and not has_perch_within(after, @cell, (result.row - @cell.row).abs() - 1)
+    } else if has_footing_within(after, @cell, 3) {
+      result.row == @cell.row
+        and after.has_footing(result)
+        and not has_footing_within(after, @cell, (result.column - @cell.column).abs() - 1)
+    } else {
+      result == @cell
+    }
+  }
+
   if not @is_standing(before) { return @cell }
   nearest_perch(after, @cell, ride_rows) else footing_beside(after, @cell) else @cell
 }
 
+spec fn has_perch_within(pane: Pane, of: Cell, rows: Int) -> Bool {
+  any down in -rows..=rows { has_perch_at(pane, of, down) }
+}
+
+spec fn has_perch_at(pane: Pane, of: Cell, down: Int) -> Bool {
+  0 <= of.row + down < grid.rows and pane.is_perch(Cell(of.column, of.row + down))
+}
+
+spec fn has_footing_within(pane: Pane, of: Cell, columns: Int) -> Bool {
+  any right in -columns..=columns { has_footing_at(pane, of, right) }
+}
+
+spec fn has_footing_at(pane: Pane, of: Cell, right: Int) -> Bool {
+  0 <= of.column + right < grid.columns and pane.has_footing(Cell(of.column + right, of.row))
+}
+
 fn nearest_perch(pane: Pane, from: Cell, reach: [Int]) -> Cell? {
+  proved require every i in 0..reach.size {
+    every j in 0..i { reach[j].abs() <= reach[i].abs() }
+  }
+
   claim if result is some(cell) {
     pane.is_perch(cell)
       and cell.column == from.column
       and any down in reach { cell.row == from.row + down }
+  }
+
+  claim every down in reach {
+    if has_perch_at(pane, from, down) {
+      result is some(cell) and (cell.row - from.row).abs() <= down.abs()
+    }
   }
 
   for down in reach {
@@ -100,6 +146,16 @@ fn nearest_perch(pane: Pane, from: Cell, reach: [Int]) -> Cell? {
 }
 
 fn footing_beside(pane: Pane, from: Cell) -> Cell? {
+  claim if result is some(cell) {
+    pane.has_footing(cell) and cell.row == from.row and (cell.column - from.column).abs() <= 3
+  }
+
+  claim every right in -3..=3 {
+    if has_footing_at(pane, from, right) {
+      result is some(cell) and (cell.column - from.column).abs() <= right.abs()
+    }
+  }
+
   for right in ride_columns {
     if from.moved(right, 0) is some(cell) and pane.has_footing(cell) { return cell }
   }

@@ -86,3 +86,20 @@ test "a turn carries it too" {
 }
 
 test "a gnat in the air isn't carried" { expect ride(Cell(38, 8), level, 1, 2) == Cell(38, 8) }
+
+test "a band that moves two rows at once carries it, and one that moves three leaves it" {
+  expect ride(Cell(38, 10), level, 4, 1) == Cell(38, 8)
+  expect ride(Cell(38, 10), level, -4, 1) == Cell(38, 12)
+  expect ride(Cell(38, 10), level, each(6, -6), 1) == Cell(38, 10)
+}
+
+test "a pillar that moves three columns at once sweeps it, and one that moves four leaves it" {
+  expect ride(Cell(46, 8), pillars, 3, 1) == Cell(43, 8)
+  expect ride(Cell(46, 8), pillars, 4, 1) == Cell(46, 8)
+}
+
+test "a gnat that has begun a hop isn't carried" {
+  var gnat = Gnat { cell: Cell(38, 10) }
+  gnat.hop(level)
+  expect gnat.carried_to(level, Pane { moire: level.moire.slid(4) }) == Cell(38, 10)
+}

@@ -14,6 +14,9 @@ pub fn Cell.new(column: Column, row: Row) -> Cell { Cell { column, row } }
 
 // Returns none if that would be outside the window.
 pub fn Cell.moved(self, right: Int, down: Int) -> Cell? {
+  claim (result is not none) == (0 <= @column + right < columns and 0 <= @row + down < rows)
+  claim if result is some(cell) { cell.column == @column + right and cell.row == @row + down }
+
   Cell { column: try Column.of(@column + right), row: try Row.of(@row + down) }
 }
 

@@ -10,6 +10,8 @@ pub fn Pane.supports(self, cell: Cell) -> Bool { not @is_covered(cell) and @moir
 
 // A gnat stands on the cell below the one that it's in.
 pub fn Pane.has_footing(self, cell: Cell) -> Bool {
+  claim result == (cell.row + 1 < grid.rows and @supports(Cell(cell.column, cell.row + 1)))
+
   cell.moved(0, 1) is some(below) and @supports(below)
 }
 
