@@ -24,8 +24,8 @@
   of a ride, but not from the corner of a diagonal step.
 - The blind waits for a time that each window sets, and then covers a row each second. Covered cells
   are light and hold nothing. The round is lost as soon as one drop is covered.
-- The clock starts at the first move, and counts ticks of 0.08 s. A terminal that becomes too small
-  pauses it.
+- The clock starts at the first move or at P, and counts ticks of 0.08 s. A terminal that becomes
+  too small pauses it.
 - Every window is open from the start.
 - The game is drawn in color even under NO_COLOR, since light and dark are its rules.
 - If the file of best times can't be read, the game says so, leaves it alone and exits with 1.

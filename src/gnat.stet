@@ -29,7 +29,10 @@ fn Gnat.is_rising(self) -> Bool { @hop_ticks_left > hang_ticks }
 pub fn Gnat.hop(edit self, pane: Pane) {
   // There's no hopping off thin air.
   claim pane.has_footing(@cell) or self == old self
-  claim @cell == old @cell
+  claim @cell == old @cell and @heading == old @heading
+
+  // It rises for three ticks, and hangs for two.
+  claim if pane.has_footing(@cell) { @hop_ticks_left == 5 }
 
   if pane.has_footing(@cell) { @hop_ticks_left = rise_ticks + hang_ticks }
 }
@@ -53,6 +56,33 @@ pub fn Gnat.after_tick(self, pane: Pane) -> Gnat? {
   // Only a hop keeps it in the air.
   claim if result is some(next) and @hop_ticks_left == 0 {
     next.cell.row > @cell.row or pane.has_footing(next.cell)
+  }
+
+  // It can only fall out from the bottom row.
+  claim (result is none) == (@cell.row == grid.rows - 1 and @hop_ticks_left == 0)
+
+  // It keeps its heading, and goes one column that way unless the frame stops it.
+  claim if result is some(next) {
+    next.heading == @heading
+      and next.cell.column == match @heading {
+        :left => max(@cell.column - 1, 0)
+        :still => @cell.column
+        :right => min(@cell.column + 1, grid.columns - 1)
+      }
+  }
+
+  // A hop lifts it a row at a time, and runs out. Otherwise it only gains a row by walking up a
+  // ramp.
+  claim if result is some(next) {
+    if @hop_ticks_left > 2 {
+      next.cell.row == max(@cell.row - 1, 0) and next.hop_ticks_left == @hop_ticks_left - 1
+    } else {
+      next.hop_ticks_left <= max(@hop_ticks_left - 1, 0)
+        and (next.cell.row >= @cell.row
+          or (next.cell.row == @cell.row - 1
+            and pane.has_footing(@cell)
+            and pane.is_perch(next.cell)))
+    }
   }
 
   ahead = @cell_ahead(pane)

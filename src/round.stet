@@ -46,6 +46,8 @@ spec fn is_in_reach_of_ride(drop: Cell, from: Cell, to: Cell) -> Bool {
 
 pub fn Round.new(window: Window) -> Round {
   claim result.jam == window.jam and result.pane.moire == window.moire
+  claim result.window == window and result.gnat == Gnat { cell: window.start }
+  claim result.time == 0s and result.phase is :paused and result.pane.blind_rows == 0
 
   Round {
     window: copy window,
@@ -59,6 +61,12 @@ pub fn Round.is_over(self) -> Bool { @phase is :won | :fell | :blind_came_down }
 
 pub fn Round.toggle_pause(edit self) {
   claim @pane == old @pane and @gnat == old @gnat and @jam == old @jam and @time == old @time
+  claim @window == old @window
+  claim @phase == match old @phase {
+    :paused => Phase.playing
+    :playing => Phase.paused
+    else => old @phase
+  }
 
   if @is_over() { return }
   @phase = if @phase is :paused { :playing } else { :paused }
@@ -66,7 +74,13 @@ pub fn Round.toggle_pause(edit self) {
 
 // Any move starts the clock.
 pub fn Round.play(edit self, move: Move) {
-  claim if (old self).is_over() { self == old self }
+  claim if old @phase is :won | :fell | :blind_came_down {
+    self == old self
+  } else {
+    @phase is :playing | :won
+  }
+
+  claim @window == old @window and @time == old @time and @pane.blind_rows == old @pane.blind_rows
   claim @jam == (old @jam).filter(drop => not is_in_reach_of_ride(drop, old @gnat.cell, @gnat.cell))
     or (old self).is_over()
 
@@ -77,6 +91,18 @@ pub fn Round.play(edit self, move: Move) {
       :turn(notch) => (old @pane.moire).turned(notch.count)
       :head(_) | :hop => old @pane.moire
     }
+  }
+
+  // The gnat is only moved by riding, and only when the bands move.
+  claim @gnat.cell
+    == if @pane == old @pane { old @gnat.cell } else { (old @gnat).carried_to(old @pane, @pane) }
+
+  // Only a hop starts a hop, and only a new heading changes the heading.
+  claim if not (old self).is_over() {
+    heading = if move is :head(chosen) { chosen } else { old @gnat.heading }
+    is_hop = move is :hop and @pane.has_footing(@gnat.cell)
+    @gnat.heading == heading
+      and @gnat.hop_ticks_left == if is_hop { 5 } else { old @gnat.hop_ticks_left }
   }
 
   // No move carries the gnat into thin air.
@@ -97,13 +123,18 @@ pub fn Round.play(edit self, move: Move) {
 }
 
 pub fn Round.tick(edit self) {
-  claim @pane.moire == old @pane.moire
-  claim if old @phase is :playing { @time == old @time + tick_length } else { self == old self }
+  claim @pane.moire == old @pane.moire and @window == old @window
+  claim if old @phase is :playing { @time == old @time + 80ms } else { self == old self }
 
   claim if old @phase is :playing and @phase is not :fell {
     @jam == (old @jam).filter(drop => not is_in_reach(drop, @gnat.cell))
   } else {
     @jam == old @jam
+  }
+
+  // The blind waits for its window's delay, and then covers a row each second.
+  claim if old @phase is :playing and @phase is not :fell {
+    @pane.blind_rows == max(@time - @window.blind_delay, 0s) / 1s
   }
 
   // The gnat moves by the pane that the player was last shown.
