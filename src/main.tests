@@ -161,10 +161,14 @@ test "every kind of terminal shows just the supporting cells as dark" with scena
 fn expect_picture_of(game: HostProcess, pane: Pane) {
   lines = screen_of(game).runs()
   for row in 0..grid.rows {
-    colors =
-      lines[row + 2].flat_map(run => List.filled(run.text.char_count(), run.style.background))
+    cells = lines[row + 2].flat_map(run => run.text.char_list().map(glyph => (glyph, run.style)))
     for column in 0..grid.columns {
-      expect shows_dark(colors[column + 2]) == pane.supports(grid.Cell(column, row))
+      (glyph, style) = cells[column + 2]
+      supports = pane.supports(grid.Cell(column, row))
+      expect shows_dark(style.background) == supports and not style.reverse
+
+      // A band's glyph covers most of its cell, so it has to be dark too. A thread may be gray.
+      if glyph is not 'ж' | 'Ж' | '●' { expect (shows_dark(style.color) == true) == supports }
     }
   }
 }

@@ -20,7 +20,24 @@ spec fn looks_light(color: Color) -> Bool {
   color is :rgb(red, green, blue) and red >= 150 and green >= 150 and blue >= 150
 }
 
+// Reverse video would swap the background for the glyph's color.
+spec fn shows_support(style: Style, pane: Pane, cell: Cell) -> Bool {
+  not style.reverse
+    and if pane.supports(cell) {
+      looks_dark(style.background)
+    } else {
+      looks_light(style.background)
+    }
+}
+
 pub fn paint(round: Round, palette: ColorSupport) -> Frame {
+  // Whatever the palette, a cell is painted dark if it supports the gnat, and light if it doesn't.
+  claim before Frame.put(_, column, row, _, style) {
+    0 <= column < grid.columns
+      and 0 <= row < grid.rows
+      and shows_support(style, round.pane, Cell(column, row))
+  }
+
   paint_cells(palette, cell => tile_at(round, cell))
 }
 

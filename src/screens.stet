@@ -15,6 +15,7 @@ pub const columns = grid.columns + 2
 pub const rows = grid.rows + 6
 
 const frame_top = 1
+const picture_top = frame_top + 1
 const frame_bottom = frame_top + grid.rows + 1
 const gauge_row = rows - 3
 const message_row = rows - 2
@@ -44,6 +45,27 @@ const round_keys: [(Str, Str)] = [
 const menu_keys: [(Str, Str)] = [("↑↓", "choose"), ("Enter", "play"), ("Q", "quit")]
 
 pub fn draw(app: App, palette: ColorSupport) -> Frame {
+  // A round's picture goes on the screen once, and then nothing is written in any of its rows.
+  claim before Frame.put_frame(_, _, row, inside) {
+    if app.screen is :round(_) {
+      Frame.put_frame never called
+        and row == picture_top
+        and last picture.paint returned painted
+        and identical(painted, inside)
+    }
+  }
+
+  claim before picture.paint(painted, _) { app.screen is :round(round) and painted == round }
+  claim Frame.put_frame called
+  claim before Frame.put(_, _, row, _, _) {
+    if app.screen is :round(_) and Frame.put_frame called {
+      row < picture_top or row >= picture_top + grid.rows
+    }
+  }
+
+  claim never uses Frame.append except [Frame.put]
+  claim Frame.put_row never called and Frame.put_page never called
+
   var frame = Frame.new((columns, rows))
   match app.screen {
     :menu(menu) => draw_menu(edit frame, menu, app.best_times, palette)
@@ -99,13 +121,13 @@ fn draw_round(edit frame: Frame, round: Round, best: Duration?, palette: ColorSu
 // The bottom edge is dotted, since there's no sill to land on.
 fn draw_window(edit frame: Frame, inside: Frame) {
   frame.put(0, frame_top, "╔{"═".repeat(grid.columns)}╗", wood)
-  for row in frame_top + 1..frame_bottom {
+  for row in picture_top..frame_bottom {
     frame.put(0, row, "║", wood)
     frame.put(columns - 1, row, "║", wood)
   }
 
   frame.put(0, frame_bottom, "╙{"· ".repeat(grid.columns / 2)}╜", wood)
-  frame.put_frame(1, frame_top + 1, inside)
+  frame.put_frame(1, picture_top, inside)
 }
 
 fn draw_status(edit frame: Frame, round: Round, best: Duration?) {
