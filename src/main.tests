@@ -158,6 +158,23 @@ test "every kind of terminal shows just the supporting cells as dark" with scena
   })
 }
 
+// Only what has changed is sent, so a cell could be left as it was in an earlier frame.
+test "the terminal keeps up with the bands, late into a round" with scenarios {
+  on_machine(["COLORTERM=truecolor"], () => {
+    game = start_game()
+    game.type_text("\r")
+    var moire = windows.kitchen.moire
+    for _ in 0..4 {
+      game.type_text("dds")
+      moire = moire.slid(2).turned(-1)
+      _ = tasks.sleep(9s)
+      expect_picture_of(game, Pane { moire })
+    }
+
+    press(game, "", "Time 36.")
+  })
+}
+
 fn expect_picture_of(game: HostProcess, pane: Pane) {
   lines = screen_of(game).runs()
   for row in 0..grid.rows {

@@ -1,5 +1,6 @@
 // A Session runs the view with no terminal.
 import ./best_times { BestTimes }
+import ./grid
 import ./windows
 
 const up = "\x1b[A"
@@ -195,4 +196,93 @@ test "a faster win sets the best time, and a slower one or a fall doesn't" {
   player.wait(3)
   player.press(escape)
   expect player.sees("Kitchen          4.72 s")
+}
+
+// Looks at each cell of the window, on the whole screen as the player sees it.
+fn Player.expect_true_picture(edit self) {
+  (screen, pane) = (@frame(), @round().pane)
+  (left_edge, top) = ((screen.columns - 76) / 2, (screen.rows - 24) / 2 + 2)
+  lines = screen.runs()
+  for row in 0..grid.rows {
+    var seen = "", supporting = ""
+    for run in lines[top + row] {
+      for glyph in run.text.chars { seen.push(shade_of(glyph, run.style)) }
+    }
+
+    for column in 0..grid.columns {
+      supporting.push(if pane.supports(grid.Cell(column, row)) { '#' } else { '.' })
+    }
+
+    expect seen[left_edge..left_edge + grid.columns] == supporting
+  }
+}
+
+// Returns # for dark, a dot for light, and ? for text or any other shade.
+fn shade_of(glyph: Char, style: tui.Style) -> u8 {
+  if style.reverse or not "▓║═/\\─▼●жЖ".contains("{glyph}") { return '?' }
+  match style.background {
+    :rgb(red, green, blue) if max(red, max(green, blue)) < 80 => '#'
+    :rgb(red, green, blue) if min(red, min(green, blue)) > 160 => '.'
+    else => '?'
+  }
+}
+
+test "just the supporting cells are dark, from a round's start until the blind ends it" {
+  var player = Player()
+  player.press(down.repeat(each(0..windows.all.size)) + "\r")
+  while not player.round().is_over() {
+    for key in ["d", "a", "w", "s"] {
+      player.expect_true_picture()
+      player.press(key)
+      player.wait(3)
+    }
+  }
+
+  expect player.round().phase is :blind_came_down
+  player.expect_true_picture()
+}
+
+test "no message covers the window, at any size of terminal" {
+  var player = Player.in_kitchen()
+  player.session.resize(each((78, 24), (81, 25), (200, 60)))
+  player.app.has_unsaved_times = true
+  player.press(up)
+  player.wait(1)
+  player.press("p")
+  expect player.sees("Paused") and player.sees("couldn't be saved")
+  player.expect_true_picture()
+
+  player.press("r" + "a".repeat(16))
+  player.wait(3)
+  expect player.sees("The gnat fell")
+  player.expect_true_picture()
+
+  player.press("r")
+  player.win_kitchen()
+  expect player.sees("your best time!")
+  player.expect_true_picture()
+}
+
+table Press     | keys: Str {
+  walk_left     | "\x1b[D"
+  walk_right    | "\x1b[C"
+  hop           | " "
+  slide_back    | "a"
+  slide_forward | "d"
+  turn_back     | "s"
+  turn_forward  | "w"
+  pause         | "p"
+}
+
+type Presses = List<Press> where it.size <= 24
+
+test "just the supporting cells are dark, whatever is pressed" (window: u8, presses: Presses) {
+  var player = Player()
+  player.press(down.repeat(window % windows.all.size) + "\r")
+  for pressed in presses {
+    player.press(pressed.keys)
+    player.wait(1)
+  }
+
+  player.expect_true_picture()
 }
