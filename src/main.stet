@@ -22,6 +22,9 @@ const time_to_stop = 5s
 // them.
 type State { app: App, last_tried: BestTimes }
 
+// Nothing else touches a file.
+claim never uses files except [storage.load, storage.save]
+
 // Light and dark are the game itself and not a decoration, so even NO_COLOR can't turn them off.
 fn choose_palette() -> colors.ColorSupport {
   reported = terminal.palette(:output)
@@ -31,6 +34,24 @@ fn choose_palette() -> colors.ColorSupport {
 // Each new best time gets one try here, so that a bad disk can't keep stalling the game. One that
 // fails is tried again with the next, and at the end.
 fn autosave(folder: Path, edit state: State) {
+  // Times that haven't been tried always start the timer, and are saved when it fires.
+  claim (ui.every called) == (old state.app.best_times != old state.last_tried)
+  claim before ui.every(_, period) { period <= 1ms }
+  claim (storage.save called) == (ui.every returned true)
+  claim before storage.save(place, times) {
+    identical(place, folder) and times == old state.app.best_times
+  }
+
+  // Times only count as tried after a try, and a failure is never hidden.
+  claim if storage.save called {
+    state.last_tried == state.app.best_times
+      and state.app.has_unsaved_times == (storage.save failed _)
+  } else {
+    identical(state, old state)
+  }
+
+  claim identical(state.app.best_times, old state.app.best_times)
+
   if state.app.best_times != state.last_tried and ui.every("save", 1ms) {
     state.last_tried = state.app.best_times
     state.app.has_unsaved_times = false

@@ -1,14 +1,19 @@
 // These tests run the real main on a simulated machine, where waiting takes no time.
 import tasks
+import unix
 import extra/tui
 import server/scenarios {
-  HostProcess, becomes_true, main_host, read_file, run_command, start_command, write_file,
+  HostProcess, becomes_true, main_host, power_loss, read_file, run_command, start_command,
+  write_file,
 }
 import ./grid
 import ./pane { Pane }
 import ./windows
 
 const saved_file = "/home/player/.local/state/interference/best-times.json"
+
+// Returns the file that has just this time for the kitchen.
+fn kitchen_in(milliseconds: Int) -> Text { `{"milliseconds":{"Kitchen":` + "{milliseconds}}}" }
 
 fn on_machine(settings: [Str] = [], scene: fn()) {
   scenarios.run(main, autostart: false, settings: ["HOME=/home/player"] + settings, scene)
@@ -32,10 +37,10 @@ fn start_game() -> HostProcess {
   game
 }
 
-// This takes 4.72 s after the delay.
+// This starts from the menu or from an earlier round, and takes 4.72 s after the delay.
 fn win_kitchen(game: HostProcess, delay: Duration = 0s) {
   for (keys, time) in [
-    ("\rr\x1b[B", delay + 10ms),
+    ("r\r\x1b[B", delay + 10ms),
     ("\x1b[C", 1040ms),
     ("d".repeat(10), 1200ms),
     ("d".repeat(6), 1200ms),
@@ -58,8 +63,23 @@ test "a best time is there in the next game, even after a kill" with scenarios {
     first = start_game()
     win_kitchen(first)
     first.signal(:kill)
-    expect read_file(saved_file) == `{"milliseconds":{"Kitchen":4720}}`
+    expect read_file(saved_file) == kitchen_in(4720)
     press(start_game(), "\r", "Best 4.72 s")
+  })
+}
+
+test "every new best time is saved at once, and not only a game's first" with scenarios {
+  earlier = each(none, some(kitchen_in(9000)))
+  on_machine(() => {
+    if earlier is some(contents) { write_file(saved_file, contents) }
+    game = start_game()
+    for (delay, best) in [(1600ms, 6320), (800ms, 5520), (1600ms, 5520), (0s, 4720)] {
+      win_kitchen(game, delay)
+      expect read_file(saved_file) == kitchen_in(best)
+    }
+
+    power_loss()
+    expect read_file(saved_file) == kitchen_in(4720)
   })
 }
 
@@ -69,7 +89,7 @@ test "a slower win in another game doesn't replace the best time" with scenarios
     win_kitchen(fast)
     win_kitchen(slow, delay: 800ms)
     expect quit(fast) == 0 and quit(slow) == 0
-    expect read_file(saved_file) == `{"milliseconds":{"Kitchen":4720}}`
+    expect read_file(saved_file) == kitchen_in(4720)
   })
 }
 
@@ -82,10 +102,52 @@ test "a time that can't be saved is reported, and tried again at the end" with s
     press(game, "", "couldn't be saved")
     if has_room_later {
       main_host().edit_disk(disk => { disk.free_bytes = 1 << 20 })
-      expect quit(game) == 0 and read_file(saved_file) == `{"milliseconds":{"Kitchen":4720}}`
+      expect quit(game) == 0 and read_file(saved_file) == kitchen_in(4720)
     } else {
       expect quit(game) == 1 and game.terminal_output().contains("can't save the best times")
     }
+  })
+}
+
+test "a failed save is tried again with the next best time, and not before" with scenarios {
+  on_machine(() => {
+    game = start_game()
+    main_host().edit_disk(disk => { disk.free_bytes = 0 })
+    win_kitchen(game, delay: 800ms)
+    press(game, "", "couldn't be saved")
+
+    main_host().edit_disk(disk => { disk.free_bytes = 1 << 20 })
+    _ = tasks.sleep(10s)
+    expect read_file(saved_file) is none
+
+    win_kitchen(game)
+    expect read_file(saved_file) == kitchen_in(4720)
+    expect not screen_of(game).text().contains("couldn't be saved")
+  })
+}
+
+test "a failed save is tried again at Ctrl-C or a signal" with scenarios {
+  signal = each(none, some(unix.SignalKind.term), some(unix.SignalKind.hup))
+  on_machine(() => {
+    game = start_game()
+    main_host().edit_disk(disk => { disk.free_bytes = 0 })
+    win_kitchen(game)
+    press(game, "", "couldn't be saved")
+
+    main_host().edit_disk(disk => { disk.free_bytes = 1 << 20 })
+    if signal is some(kind) { game.signal(kind) } else { game.type_text("\x03") }
+    expect game.wait_for_exit(5s) is not none
+    expect read_file(saved_file) == kitchen_in(4720)
+  })
+}
+
+test "a file that's damaged during a game is left alone" with scenarios {
+  on_machine(() => {
+    game = start_game()
+    write_file(saved_file, "shopping list")
+    win_kitchen(game)
+    press(game, "", "couldn't be saved")
+    expect quit(game) == 1 and read_file(saved_file) == "shopping list"
   })
 }
 
