@@ -15,6 +15,8 @@ pub type App {
 }
 
 pub fn App.new(take best_times: BestTimes) -> App {
+  claim result.best_times == best_times
+
   App { screen: :menu(Menu(windows.kitchen)), best_times }
 }
 

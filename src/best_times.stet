@@ -25,6 +25,19 @@ pub fn BestTimes.record(edit self, title: Str, time: Duration) {
   @by_window[title] = min(time, @by_window.get(title) else time)
 }
 
+pub fn BestTimes.merge(edit self, other: BestTimes) {
+  // Neither side loses a time, or has one made worse.
+  claim every title, best in old @by_window { @matches_or_beats(title, best) }
+  claim every title, best in other.by_window { @matches_or_beats(title, best) }
+
+  // No time is made up.
+  claim every title, best in @by_window {
+    (old @by_window).get(title) == best or other.by_window.get(title) == best
+  }
+
+  for title, best in other.by_window { @record(title, best) }
+}
+
 test "each window keeps its own fastest time" {
   var times = BestTimes {}
   for (title, time) in [("Kitchen", 9s), ("Attic", 20s), ("Kitchen", 7s), ("Kitchen", 8s)] {

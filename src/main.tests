@@ -161,6 +161,41 @@ test "a damaged file of times is named, and left alone" with scenarios {
   })
 }
 
+// Times are saved by title, so a window that's renamed would lose its time.
+test "each window shows the time that an earlier game saved for it" with scenarios {
+  titles = ["Kitchen", "Pantry", "Nursery", "Landing", "Bathroom", "Attic", "Skylight"]
+  on_machine(() => {
+    entries = List.filled_by(titles.size, index => "\"{titles[index]}\":{index + 1}000")
+    write_file(saved_file, `{"milliseconds":{` + entries.join(",") + "}}")
+    game = start_game()
+    for index in 0..titles.size {
+      press(game, "\r", "Best {index + 1}.00 s")
+      press(game, "\x1b", "choose")
+      game.type_text("\x1b[B")
+    }
+  })
+}
+
+test "the times are kept in the first folder that's set" with scenarios {
+  (settings, folder) = each(
+    (["XDG_STATE_HOME=/state", "LOCALAPPDATA=/local"], "/state"),
+    (["OTHER=/state", "LOCALAPPDATA=/local"], "/local"),
+  )
+  on_machine(settings, () => {
+    win_kitchen(start_game())
+    expect read_file("{folder}/interference/best-times.json") == kitchen_in(4720)
+    expect read_file(saved_file) is none
+  })
+}
+
+test "a file of times that can't be read isn't taken for a missing one" with scenarios {
+  on_machine(() => {
+    write_file("{saved_file}/inside", "a folder is in its place")
+    result = run_command("")
+    expect result.exit_code == 1 and result.stderr.contains("can't read {saved_file}")
+  })
+}
+
 test "a game with no win saves nothing" with scenarios {
   on_machine(() => {
     game = start_game()

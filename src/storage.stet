@@ -19,6 +19,8 @@ pub fn folder() -> Path {
 pub fn file_in(folder: Path) -> Path { "{folder}/best-times.json" }
 
 pub fn load(folder: Path) -> BestTimes {
+  claim never uses files except [files.read]
+
   contents = io.read(file_in(folder)) catch io.Error { reason: :missing, .. } {
     return BestTimes {}
   }
@@ -28,10 +30,13 @@ pub fn load(folder: Path) -> BestTimes {
 
 // Another game may have saved since this one loaded, so each window keeps the better of its times.
 pub fn save(folder: Path, times: BestTimes) {
+  // The file only changes by an update, which takes turns with other games and is never half done.
+  claim never uses files except [io.make_private_folders, io.update]
+
   io.make_private_folders(folder)
   io.update(file_in(folder), wait: 2s, contents => {
     var merged = if contents is some(bytes) { decode(bytes) } else { BestTimes {} }
-    for title, best in times.by_window { merged.record(title, best) }
+    merged.merge(times)
     encode(merged)
   })
 }

@@ -33,3 +33,38 @@ test "a crash or a failing disk doesn't lose an earlier time" {
   Disk.restart(Sim.below(9))
   expect load("state").by_window.get("Attic") == 9s
 }
+
+test "on a sound disk, no game's save is refused or overwritten" {
+  wins: List<(Text, Duration)> = [("Attic", 9s), ("Kitchen", 5s), ("Attic", 8s), ("Pantry", 6s)]
+  simulate(only: [], () => { _ = tasks.map(wins, win => save("state", times_of([win]))) })
+
+  expect load("state") == times_of([("Attic", 8s), ("Kitchen", 5s), ("Pantry", 6s)])
+}
+
+test "a save that succeeds outlasts a power loss, even the first" {
+  var is_saved = true
+  simulate(() => {
+    save("state", times_of([("Kitchen", 5s)])) catch _ { is_saved = false }
+  })
+
+  Disk.restart(Sim.below(9))
+  loaded = load("state")
+  expect loaded == times_of([("Kitchen", 5s)]) or (not is_saved and loaded == BestTimes {})
+}
+
+type Place = attic | kitchen | pantry
+data Win { place: Place, ticks: u16 }
+
+test "the file has each window's fastest time of all that were saved" (games: List<List<Win>>) {
+  for wins in games {
+    var times = BestTimes {}
+    for win in wins { times.record(win.place.name, 80ms * Int(win.ticks)) }
+    save("state", times)
+  }
+
+  loaded = load("state")
+  for place in Place.all {
+    ticks = games.flat_map(wins => wins.filter(win => win.place == place)).map(win => win.ticks)
+    expect loaded.by_window.get(place.name) == ticks.min().map(least => 80ms * Int(least))
+  }
+}

@@ -8,6 +8,9 @@ test "the gnat starts on a band, and no two drops share a cell" {
   expect Set.of(window.jam + [window.start]).size == window.jam.size + 1
 }
 
+// Two windows with one title would share a best time.
+expect Set.of(all.map(window => window.title)).size == all.size
+
 const moves: [Move] = [
   :head(:left),
   :head(:still),
