@@ -13,6 +13,10 @@ pub type App {
   pub readonly best_times: BestTimes,
   pub has_unsaved_times: Bool = false,
 }
+  // Nothing that the game does loses a best time, or makes one worse.
+  claim every method {
+    every title, best in old @best_times.by_window { @best_times.matches_or_beats(title, best) }
+  }
 
 pub fn App.new(take best_times: BestTimes) -> App {
   claim result.best_times == best_times

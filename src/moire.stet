@@ -72,6 +72,9 @@ pub fn Moire.slid(self, notches: Int) -> Moire {
   claim result.back == @back
   claim result.front.spacing == @front.spacing and result.front.angle == @front.angle
 
+  // A notch is 0.07 mm, so a slide isn't undone just because it did nothing.
+  claim result.front.offset == (@front.offset + 70 * notches).floor_mod(@front.spacing)
+
   offset = (@front.offset + notches * slide_notch).floor_mod(@front.spacing)
   Moire { ..self, front: Mesh { ..@front, offset } }
 }
@@ -80,6 +83,9 @@ pub fn Moire.slid(self, notches: Int) -> Moire {
 pub fn Moire.turned(self, notches: Int) -> Moire {
   claim result.back == @back
   claim result.front.spacing == @front.spacing and result.front.offset == @front.offset
+
+  // A notch is 0.1°, and the stops are at 2° either way.
+  claim result.front.angle - @back.angle == (@front.angle - @back.angle + notches).clamp(-20, 20)
 
   angle = @back.angle + (@turn() + notches).clamp(-max_turn, max_turn)
   Moire { ..self, front: Mesh { ..@front, angle } }

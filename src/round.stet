@@ -87,8 +87,10 @@ pub fn Round.play(edit self, move: Move) {
   // A slide is never refused, and nothing but a slide or a turn moves a mesh.
   claim if not (old self).is_over() {
     @pane.moire == match move {
-      :slide(notch) => (old @pane.moire).slid(notch.count)
-      :turn(notch) => (old @pane.moire).turned(notch.count)
+      :slide(:forward) => (old @pane.moire).slid(1)
+      :slide(:back) => (old @pane.moire).slid(-1)
+      :turn(:forward) => (old @pane.moire).turned(1)
+      :turn(:back) => (old @pane.moire).turned(-1)
       :head(_) | :hop => old @pane.moire
     }
   }

@@ -11,6 +11,12 @@ test "the gnat starts on a band, and no two drops share a cell" {
 // Two windows with one title would share a best time.
 expect Set.of(all.map(window => window.title)).size == all.size
 
+// An angle has a range, which a mesh that starts near its end could be turned out of.
+test "each window's mesh turns as far as both of its stops" {
+  moire = all[each(0..all.size)].moire
+  expect moire.turned(50).turn() == 20 and moire.turned(-50).turn() == -20
+}
+
 const moves: [Move] = [
   :head(:left),
   :head(:still),
