@@ -29,6 +29,12 @@ pub fn App.is_playing(self) -> Bool { @screen is :round(round) and round.phase i
 pub fn App.apply(edit self, command: Command) {
   claim @keeps_fair_times(old @best_times)
 
+  // A round gets just the move that was asked for, and no time passes.
+  claim before Round.play(_, move) { command == :move(move) }
+  claim Round.play.calls.size
+    == if old @screen is :round(_) and command is :move(_) { 1 } else { 0 }
+  claim Round.tick never called
+
   match command {
     :move(move) => if edit @screen is :round(round) { round.play(move) }
     :pause => if edit @screen is :round(round) { round.toggle_pause() }
@@ -43,6 +49,10 @@ pub fn App.apply(edit self, command: Command) {
 
 pub fn App.tick(edit self) {
   claim @keeps_fair_times(old @best_times)
+
+  // A round gets one tick, and no move that the player didn't make.
+  claim Round.tick.calls.size == if old @screen is :round(_) { 1 } else { 0 }
+  claim Round.play never called
 
   match edit @screen {
     :menu(menu) => menu.tick()
