@@ -8,6 +8,8 @@ import server/scenarios {
 }
 import ./grid
 import ./pane { Pane }
+import ./round { Move }
+import ./search
 import ./windows
 
 const saved_file = "/home/player/.local/state/interference/best-times.json"
@@ -80,6 +82,38 @@ test "every new best time is saved at once, and not only a game's first" with sc
 
     power_loss()
     expect read_file(saved_file) == kitchen_in(4720)
+  })
+}
+
+table key_for(move: Move) -> Str {
+  :head(:left)     => "\x1b[D"
+  :head(:still)    => "\x1b[B"
+  :head(:right)    => "\x1b[C"
+  :hop             => " "
+  :slide(:back)    => "a"
+  :slide(:forward) => "d"
+  :turn(:back)     => "s"
+  :turn(:forward)  => "w"
+}
+
+test "typing four keys a second wins each window in turn, and saves its time" with scenarios {
+  set_time_limit(120s)
+  wins = windows.all.map(window => search.find_a_win(window) else panic("no win was found"))
+  on_machine(() => {
+    game = start_game()
+    var entries = List<Text>()
+    for win in wins {
+      game.type_text("\r")
+      for index, move in win.moves {
+        game.type_text(key_for(move))
+
+        // The first key starts the clock, and the others come halfway between two ticks.
+        _ = tasks.sleep(if index == 0 { 280ms } else { 240ms })
+      }
+
+      entries.push("\"{win.round.window.title}\":{win.round.time.ms()}")
+      expect read_file(saved_file) == `{"milliseconds":{` + entries.join(",") + "}}"
+    }
   })
 }
 

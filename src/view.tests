@@ -230,7 +230,10 @@ fn shade_of(glyph: Char, style: tui.Style) -> u8 {
 test "just the supporting cells are dark, from a round's start until the blind ends it" {
   var player = Player()
   player.press(down.repeat(each(0..windows.all.size)) + "\r")
-  while not player.round().is_over() {
+
+  // Each of these takes about a second, and no window lasts for a minute.
+  for _ in 0..60 {
+    if player.round().is_over() { break }
     for key in ["d", "a", "w", "s"] {
       player.expect_true_picture()
       player.press(key)
