@@ -81,11 +81,12 @@ pub fn Round.play(edit self, move: Move) {
   }
 
   claim @window == old @window and @time == old @time and @pane.blind_rows == old @pane.blind_rows
-  claim @jam == (old @jam).filter(drop => not is_in_reach_of_ride(drop, old @gnat.cell, @gnat.cell))
-    or (old self).is_over()
+  claim if old @phase is :paused | :playing {
+    @jam == (old @jam).filter(drop => not is_in_reach_of_ride(drop, old @gnat.cell, @gnat.cell))
+  }
 
   // A slide is never refused, and nothing but a slide or a turn moves a mesh.
-  claim if not (old self).is_over() {
+  claim if old @phase is :paused | :playing {
     @pane.moire == match move {
       :slide(:forward) => (old @pane.moire).slid(1)
       :slide(:back) => (old @pane.moire).slid(-1)
@@ -100,7 +101,7 @@ pub fn Round.play(edit self, move: Move) {
     == if @pane == old @pane { old @gnat.cell } else { (old @gnat).carried_to(old @pane, @pane) }
 
   // Only a hop starts a hop, and only a new heading changes the heading.
-  claim if not (old self).is_over() {
+  claim if old @phase is :paused | :playing {
     heading = if move is :head(chosen) { chosen } else { old @gnat.heading }
     is_hop = move is :hop and @pane.has_footing(@gnat.cell)
     @gnat.heading == heading
