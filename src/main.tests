@@ -127,6 +127,16 @@ test "a slower win in another game doesn't replace the best time" with scenarios
   })
 }
 
+test "a win that another game has beaten isn't called the best time" with scenarios {
+  on_machine(() => {
+    (fast, slow) = (start_game(), start_game())
+    win_kitchen(fast)
+    win_kitchen(slow, delay: 800ms)
+    expect screen_of(slow).text().contains("All the jam in 5.52 s!")
+    expect screen_of(slow).text().contains("Best 4.72 s")
+  })
+}
+
 test "a time that can't be saved is reported, and tried again at the end" with scenarios {
   has_room_later = each(true, false)
   on_machine(() => {
