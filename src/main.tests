@@ -137,6 +137,31 @@ test "a win that another game has beaten isn't called the best time" with scenar
   })
 }
 
+type Dawdle = Int where 0 <= it <= 2
+data Turn { is_second_game: Bool, extra_ticks: Dawdle }
+type Turns = List<Turn> where it.size <= 4
+
+test "games that take turns agree on the best time" (turns: Turns) with scenarios {
+  set_time_limit(120s)
+  on_machine(() => {
+    (first, second) = (start_game(), start_game())
+    var best = 1h
+    for turn in turns {
+      (game, other) = if turn.is_second_game { (second, first) } else { (first, second) }
+      delay = 80ms * turn.extra_ticks
+      time = 4720ms + delay
+      best = min(best, time)
+      shown = "Best {best.float_seconds().to_fixed(2)} s"
+
+      win_kitchen(game, delay)
+      screen = screen_of(game).text()
+      expect screen.contains(shown) and screen.contains("your best time!") == (time == best)
+      expect read_file(saved_file) == kitchen_in(best.ms())
+      press(other, "r\r", shown)
+    }
+  })
+}
+
 test "a time that can't be saved is reported, and tried again at the end" with scenarios {
   has_room_later = each(true, false)
   on_machine(() => {
