@@ -28,6 +28,9 @@
   too small pauses it.
 - Every window is open from the start.
 - The game is drawn in color even under NO_COLOR, since light and dark are its rules.
-- If the file of best times can't be read, the game says so, leaves it alone and exits with 1.
+- If the file of best times can't be read at the start, the game says so, leaves it alone and exits
+  with 1.
+- A game takes in other games' best times whenever its clock stops, and each second while it's stopped.
+  If it can't read the file then, it carries on with the times that it has.
 - A best time is saved as soon as it's set. If that fails, the screen says so, and it's tried again
   with the next best time and on quitting. If the last try fails, the game exits with 1.

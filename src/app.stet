@@ -62,6 +62,19 @@ pub fn App.tick(edit self) {
   @record_any_win()
 }
 
+// Takes in the times that other games have saved.
+pub fn App.merge_times(edit self, saved: BestTimes) {
+  claim identical(self, App { ..old self, best_times: @best_times })
+  claim every title, best in saved.by_window { @best_times.matches_or_beats(title, best) }
+
+  // No time is made up.
+  claim every title, best in @best_times.by_window {
+    (old @best_times.by_window).get(title) == best or saved.by_window.get(title) == best
+  }
+
+  @best_times.merge(saved)
+}
+
 // A win always counts, for its own window and with its own time. Nothing else changes a best time.
 spec fn App.keeps_fair_times(self, before: BestTimes) -> Bool {
   if @screen is :round(round) and round.phase is :won {

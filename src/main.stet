@@ -18,8 +18,7 @@ data Options is cli.Cli {}
 // How long the program has to finish after a signal such as SIGTERM.
 const time_to_stop = 5s
 
-// `last_tried` is the best times as they were when they were loaded, or at the last try to save
-// them.
+// `last_tried` is the best of the times that came from the file, or that a save has been tried for.
 type State { app: App, last_tried: BestTimes }
 
 // Nothing else touches a file.
@@ -59,6 +58,18 @@ fn autosave(folder: Path, edit state: State) {
   }
 }
 
+// Another game may save a better time. This looks for one as soon as the clock stops, so that a win
+// is judged against it, and then each second until the clock runs again.
+fn reload(folder: Path, edit state: State) {
+  has_changed = ui.has_changed("playing", "{state.app.is_playing()}")
+  if not state.app.is_playing() and (has_changed or ui.every("reload", 1s)) {
+    // If the file has been damaged, the next save says so.
+    saved = storage.load(folder) catch _ { return }
+    state.app.merge_times(saved)
+    state.last_tried.merge(saved)
+  }
+}
+
 // Takes over the terminal, runs the view until it ends, and then puts the terminal back.
 fn run_on_screen(folder: Path, edit state: State) -> ui.Ending {
   palette = choose_palette()
@@ -66,6 +77,7 @@ fn run_on_screen(folder: Path, edit state: State) -> ui.Ending {
   (ending, received) = terminal.full_screen(time_to_stop, screen => with ScreenIo = screen.io() {
     ui.run(edit state, options, (edit draft, edit provider) => with ui.View = edit provider {
       view.show(edit draft.app, palette)
+      reload(folder, edit draft)
       autosave(folder, edit draft)
     })
   })

@@ -134,6 +134,9 @@ test "a win that another game has beaten isn't called the best time" with scenar
     win_kitchen(slow, delay: 800ms)
     expect screen_of(slow).text().contains("All the jam in 5.52 s!")
     expect screen_of(slow).text().contains("Best 4.72 s")
+
+    // Not even for one frame.
+    expect not slow.terminal_output().contains("your best time")
   })
 }
 
