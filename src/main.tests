@@ -276,6 +276,21 @@ test "a game with no win saves nothing" with scenarios {
   })
 }
 
+test "pausing after every move doesn't hold the clock back" with scenarios {
+  on_machine(() => {
+    game = start_game()
+    game.type_text("\r")
+    for key in "da".repeat(10).chars {
+      game.type_text("{key}")
+      _ = tasks.sleep(62ms)
+      game.type_text("p")
+      _ = tasks.sleep(1s)
+    }
+
+    press(game, "", "Time 1.20 s")
+  })
+}
+
 test "Ctrl-C isn't a success" with scenarios {
   on_machine(() => {
     game = start_game()
