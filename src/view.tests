@@ -38,10 +38,12 @@ fn Player.press(edit self, keys: Str) {
 }
 
 fn Player.wait(edit self, ticks: Size) {
-  for _ in 0..ticks {
-    @session.advance(round.tick_length)
-    _ = @frame()
-  }
+  for _ in 0..ticks { @let_pass(round.tick_length) }
+}
+
+fn Player.let_pass(edit self, time: Duration) {
+  @session.advance(time)
+  _ = @frame()
 }
 
 test "a round shows its jam, its clocks and its keys" {
@@ -118,6 +120,38 @@ test "a terminal that's too small pauses the round" {
   player.session.resize((200, 60))
   player.wait(5)
   expect player.sees("Paused") and player.sees("Time 0.40 s")
+}
+
+type UpToATick = Int where 0 <= it <= 80
+type Interruption = nothing | pause | shrink | retry
+data Spell { milliseconds: UpToATick, ended_by: Interruption }
+type Spells = List<Spell> where it.size <= 8
+
+test "the clock shows the whole ticks that were played, however that's split up" (spells: Spells) {
+  var player = Player.in_kitchen(), played = 0s
+  for spell in spells {
+    player.press(down)
+    player.let_pass(1ms * spell.milliseconds)
+    played += 1ms * spell.milliseconds
+    match spell.ended_by {
+      :nothing => {}
+      :pause => {
+        player.press("p")
+        player.let_pass(130ms)
+      }
+      :shrink => for size in [(40, 10), (80, 24)] {
+        player.session.resize(size)
+        player.let_pass(0s)
+        player.let_pass(130ms)
+      }
+      :retry => {
+        player.press("r")
+        played = 0s
+      }
+    }
+
+    expect player.round().time == 80ms * (played / 80ms)
+  }
 }
 
 test "the menu lists every window, in front of bands that drift" {
