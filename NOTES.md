@@ -25,7 +25,7 @@
 - The blind waits for a time that each window sets, and then covers a row each second. Covered cells
   are light and hold nothing. The round is lost as soon as one drop is covered.
 - The clock starts at the first move or at P, and counts ticks of 0.08 s. A terminal that becomes
-  too small pauses it.
+  too small pauses it. The part of a tick that was played before a pause still counts.
 - Every window is open from the start.
 - The game is drawn in color even under NO_COLOR, since light and dark are its rules.
 - If the file of best times can't be read at the start, the game says so, leaves it alone and exits

@@ -1,6 +1,7 @@
 // The state of the whole game, and what the player can do to it. It knows nothing of the terminal.
 import ./best_times { BestTimes }
 import ./menu { Menu }
+import ./metronome { Metronome }
 import ./round { Move, Round }
 import ./windows { Window }
 
@@ -12,6 +13,7 @@ pub type App {
   pub readonly screen: Screen,
   pub readonly best_times: BestTimes,
   pub has_unsaved_times: Bool = false,
+  pub metronome: Metronome,
 }
   // Nothing that the game does loses a best time, or makes one worse.
   claim every method {
@@ -21,7 +23,7 @@ pub type App {
 pub fn App.new(take best_times: BestTimes) -> App {
   claim result.best_times == best_times
 
-  App { screen: :menu(Menu(windows.kitchen)), best_times }
+  App { screen: :menu(Menu(windows.kitchen)), best_times, metronome: Metronome() }
 }
 
 pub fn App.is_playing(self) -> Bool { @screen is :round(round) and round.phase is :playing }
@@ -38,8 +40,8 @@ pub fn App.apply(edit self, command: Command) {
   match command {
     :move(move) => if edit @screen is :round(round) { round.play(move) }
     :pause => if edit @screen is :round(round) { round.toggle_pause() }
-    :start => @screen = :round(Round(@window()))
-    :start_next => @screen = :round(Round(@window().neighbor(1)))
+    :start => @start(@window())
+    :start_next => @start(@window().neighbor(1))
     :leave => @screen = :menu(Menu(@window()))
     :choose(places) => @screen = :menu(Menu(@window().neighbor(places)))
   }
@@ -82,6 +84,11 @@ spec fn App.keeps_fair_times(self, before: BestTimes) -> Bool {
   } else {
     @best_times == before
   }
+}
+
+fn App.start(edit self, window: Window) {
+  @screen = :round(Round(window))
+  @metronome.reset()
 }
 
 fn App.record_any_win(edit self) {

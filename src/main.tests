@@ -284,7 +284,7 @@ test "pausing after every move doesn't hold the clock back" with scenarios {
       game.type_text("{key}")
       _ = tasks.sleep(62ms)
       game.type_text("p")
-      _ = tasks.sleep(1s)
+      _ = tasks.sleep(1500ms)
     }
 
     press(game, "", "Time 1.20 s")

@@ -3,7 +3,6 @@ import colors { ColorSupport }
 import extra/term_ui as ui
 import extra/tui { Key }
 import ./app { App, Command }
-import ./round
 import ./screens
 
 // The bands behind the menu move by a notch this often.
@@ -31,8 +30,12 @@ table round_command(key: Key) -> Command? {
   else              => none
 }
 
-// This runs again after every key or timer, so it changes the state only inside a handler.
+// This runs several times for each key or timer, so what it does outside a handler has to be safe
+// to repeat.
 pub fn show(edit app: App, palette: ColorSupport) {
+  // This comes before anything that could start or stop the clock.
+  if app.metronome.advance(ui.elapsed(), was_playing: app.is_playing()) { app.tick() }
+
   ui.with_size((columns, rows) => {
     if columns < screens.columns or rows < screens.rows { return ask_for_room(edit app) }
 
@@ -45,9 +48,13 @@ pub fn show(edit app: App, palette: ColorSupport) {
     })
 
     ui.intercept_keys(event => event is :key(key, :plain) and press(edit app, ignoring_case(key)))
-    if app.is_playing() and ui.every("tick", round.tick_length) { app.tick() }
     if app.screen is :menu(_) and ui.every("drift", drift_period) { app.tick() }
   })
+
+  // Run again when the next tick is due. A timer only fires once, so each needs a new name.
+  if app.is_playing() {
+    _ = ui.after("tick {ui.elapsed().ms()}", app.metronome.until_tick())
+  }
 }
 
 // Returns whether the key means anything. Q doesn't quit a round, since it's right beside A and W.
@@ -71,5 +78,5 @@ fn ask_for_room(edit app: App) {
   ui.text(
     "Make the terminal at least {screens.columns} by {screens.rows}, or press Ctrl-C to quit."
   )
-  if app.is_playing() and ui.after("pause", 1ms) { app.apply(:pause) }
+  if app.is_playing() { app.apply(:pause) }
 }

@@ -1,6 +1,7 @@
 // A Session runs the view with no terminal.
 import ./best_times { BestTimes }
 import ./grid
+import ./round
 import ./windows
 
 const up = "\x1b[A"
