@@ -291,6 +291,16 @@ test "pausing after every move doesn't hold the clock back" with scenarios {
   })
 }
 
+test "Alt-D doesn't throw a round away" with scenarios {
+  on_machine(() => {
+    game = start_game()
+    press(game, "\r\x1b[C", "Jam 1/4")
+    game.type_text("\x1bd\x1bd")
+    expect game.wait_for_exit(1s) is none
+    expect screen_of(game).text().contains("Jam 1/4")
+  })
+}
+
 test "Ctrl-C isn't a success" with scenarios {
   on_machine(() => {
     game = start_game()
