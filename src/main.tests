@@ -301,6 +301,20 @@ test "Alt-D doesn't throw a round away" with scenarios {
   })
 }
 
+test "no key does anything with Alt, in the menu or in a round" with scenarios {
+  is_in_round = each(false, true)
+  on_machine(() => {
+    game = start_game()
+    if is_in_round { press(game, "\r", "Jam 0/4") }
+    for key in "abcdefghijklmnopqrstuvwxyzADWS0123456789 \t\r".chars {
+      game.type_text("\x1b{key}")
+      expect game.wait_for_exit(100ms) is none
+    }
+
+    press(game, "", if is_in_round { "Time 0.00 s" } else { "ж Kitchen" })
+  })
+}
+
 test "Ctrl-C isn't a success" with scenarios {
   on_machine(() => {
     game = start_game()
