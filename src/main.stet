@@ -73,7 +73,7 @@ fn reload(folder: Path, edit state: State) {
 // Takes over the terminal, runs the view until it ends, and then puts the terminal back.
 fn run_on_screen(folder: Path, edit state: State) -> ui.Ending {
   palette = choose_palette()
-  options = ui.Options { palette, uses_mouse: false, uses_alt: false }
+  options = ui.Options { palette, uses_mouse: false }
   (ending, received) = terminal.full_screen(time_to_stop, screen => with ScreenIo = screen.io() {
     ui.run(edit state, options, (edit draft, edit provider) => with ui.View = edit provider {
       view.show(edit draft.app, palette)

@@ -56,7 +56,8 @@ fn win_kitchen(game: HostProcess, delay: Duration = 0s) {
 }
 
 fn quit(game: HostProcess) -> Int? {
-  game.type_text("\x1bq")
+  press(game, "\x1b", "choose")
+  game.type_text("q")
   game.wait_for_exit(5s)
 }
 

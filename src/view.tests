@@ -34,7 +34,7 @@ fn Player.frame(edit self) -> tui.Frame {
 fn Player.sees(edit self, text: Str) -> Bool { @frame().text().contains(text) }
 
 fn Player.press(edit self, keys: Str) {
-  @session.send_keys(keys, uses_alt: false)
+  @session.send_keys(keys)
   _ = @frame()
 }
 
@@ -185,7 +185,8 @@ test "Q quits from the menu, but not from a round" {
   player.press("q")
   expect not player.session.has_quit()
 
-  player.press("{escape}q")
+  player.press(escape)
+  player.press("q")
   expect player.session.has_quit()
 }
 

@@ -33,7 +33,9 @@ fn main() {
   wait_for(terminal, edit screen, "Jam 0/4")
   terminal.add("\x1b[C".bytes)
   wait_for(terminal, edit screen, "Jam 1/4")
-  terminal.add("\x1bq".bytes)
+  terminal.add("\x1b".bytes)
+  wait_for(terminal, edit screen, "RIDING THE INTERFERENCE")
+  terminal.add("q".bytes)
 
   // Read to the end, since it can't end while the terminal's buffer is full.
   while tasks.limit_waits(10s, () => terminal.next()) is not none {}
