@@ -55,6 +55,24 @@ test "the round is lost when the blind covers a drop, just as the countdown ends
   expect round.phase is :blind_came_down and round.time_left() == 0s
 }
 
+test "a gnat that has hopped into the bottom of a band rides it up" {
+  var round = Round(windows.kitchen)
+  round.play(:head(:right))
+  round.wait(tick_length * 30)
+  round.play(:head(:still))
+  round.play(:hop)
+  round.wait(tick_length * 3)
+
+  // Bring the band above down to catch it.
+  for _ in 0..4 { round.play(:slide(:back)) }
+  round.wait(1s)
+  expect round.gnat.cell == Cell(38, 7)
+
+  round.play(:slide(:forward))
+  round.wait(1s)
+  expect round.gnat.cell == Cell(38, 6)
+}
+
 test "riding a band out of the bottom loses the round" {
   var round = Round(windows.kitchen)
   for _ in 0..16 { round.play(:slide(:back)) }
