@@ -115,6 +115,14 @@ pub fn Gnat.carried_to(self, before: Pane, after: Pane) -> Cell {
   claim (result.row - @cell.row).abs() <= 2 and (result.column - @cell.column).abs() <= 3
   claim if @hop_ticks_left > 2 { result == @cell }
 
+  // It's never dropped while there's footing just one cell away, in any direction.
+  claim if @hop_ticks_left <= 2 and before.has_footing(@cell) {
+    every near: Cell {
+      distance = (near.column - @cell.column).abs() + (near.row - @cell.row).abs()
+      if distance <= 1 and after.has_footing(near) { after.has_footing(result) }
+    }
+  }
+
   // It goes to the nearest top of a band within two rows, or else to the nearest footing within
   // three columns. If there's neither, it's left where it is.
   claim if @hop_ticks_left <= 2 and before.has_footing(@cell) {

@@ -1,4 +1,5 @@
 import ./moire { Mesh, Moire }
+import ./windows
 
 fn pane_with(front: Mesh) -> Pane {
   Pane { moire: Moire { back: Mesh { spacing: 1000 }, front } }
@@ -102,4 +103,26 @@ test "a gnat that has begun a hop isn't carried" {
   var gnat = Gnat { cell: Cell(38, 10) }
   gnat.hop(level)
   expect gnat.carried_to(level, Pane { moire: level.moire.slid(4) }) == Cell(38, 10)
+}
+
+test "in no window does a band that moves less than a row drop the gnat, away from the frame" {
+  set_time_limit(120s)
+  start = windows.all[each(0..windows.all.size)].moire
+  for turn in -20..=20 {
+    before = Pane { moire: start.turned(turn - start.turn()) }
+    travel = before.moire.band_travel() else continue
+
+    // A notch is 0.07 mm, and a row is 8 mm.
+    if travel.right.hypot(travel.up) * 0.07 > 8.0 { continue }
+
+    for notch in [-1, 1] {
+      after = Pane { moire: before.moire.slid(notch) }
+      for row in 1..grid.rows - 2 {
+        for column in 3..grid.columns - 3 {
+          gnat = Gnat { cell: Cell(column, row) }
+          if gnat.is_standing(before) { expect after.has_footing(gnat.carried_to(before, after)) }
+        }
+      }
+    }
+  }
 }
