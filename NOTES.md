@@ -17,9 +17,10 @@
 ## Other rules
 - The gnat stands on the cell below it. Dark cells never block it, so it can be inside a band, and
   can climb one by hopping. A hop rises three rows.
-- A moving band carries a gnat that's within two rows of its top. Otherwise the gnat keeps its place
-  while it has footing, and then shifts up to three columns to find some. A faster band leaves it.
-  Nothing carries a gnat while it's rising in a hop.
+- When the bands move, a standing gnat goes onto the top of one if that's at most two rows away.
+  Otherwise it keeps its place while it has footing, and then shifts up to three columns to find some, or
+  a row up if it's inside the band. A faster band leaves it. Nothing carries a gnat while it's rising
+  in a hop.
 - The gnat collects a drop in its own row, from up to one column away. It does so from each cell
   of a ride, but not from the corner of a diagonal step.
 - The blind waits for a time that each window sets, and then covers a row each second. Covered cells

@@ -115,8 +115,8 @@ pub fn Gnat.carried_to(self, before: Pane, after: Pane) -> Cell {
   claim (result.row - @cell.row).abs() <= 2 and (result.column - @cell.column).abs() <= 3
   claim if @hop_ticks_left > 2 { result == @cell }
 
-  // It's never dropped while there's footing just one cell away, in any direction.
-  claim if @hop_ticks_left <= 2 and before.has_footing(@cell) {
+  // A band that it's inside never drops it while there's footing one cell away, in any direction.
+  claim if @hop_ticks_left <= 2 and before.has_footing(@cell) and before.supports(@cell) {
     every near: Cell {
       distance = (near.column - @cell.column).abs() + (near.row - @cell.row).abs()
       if distance <= 1 and after.has_footing(near) { after.has_footing(result) }
@@ -124,7 +124,7 @@ pub fn Gnat.carried_to(self, before: Pane, after: Pane) -> Cell {
   }
 
   // It goes to the nearest top of a band within two rows, or else to the nearest footing within
-  // three columns. If there's neither, it's left where it is.
+  // three columns, or else from inside a band to footing a row up. Otherwise it's left where it is.
   claim if @hop_ticks_left <= 2 and before.has_footing(@cell) {
     if has_perch_within(after, @cell, 2) {
       result.column == @cell.column
@@ -134,13 +134,18 @@ pub fn Gnat.carried_to(self, before: Pane, after: Pane) -> Cell {
       result.row == @cell.row
         and after.has_footing(result)
         and not has_footing_within(after, @cell, (result.column - @cell.column).abs() - 1)
+    } else if before.supports(@cell) and @cell.row > 0 and after.supports(@cell) {
+      result == Cell(@cell.column, @cell.row - 1)
     } else {
       result == @cell
     }
   }
 
   if not @is_standing(before) { return @cell }
-  nearest_perch(after, @cell, ride_rows) else footing_beside(after, @cell) else @cell
+  nearest_perch(after, @cell, ride_rows)
+    else footing_beside(after, @cell)
+    else footing_above(before, after, @cell)
+    else @cell
 }
 
 spec fn has_perch_within(pane: Pane, of: Cell, rows: Int) -> Bool {
@@ -199,4 +204,10 @@ fn footing_beside(pane: Pane, from: Cell) -> Cell? {
   }
 
   none
+}
+
+// This is for a gnat that's inside a band, whose underside has just risen past its feet.
+fn footing_above(before: Pane, after: Pane, from: Cell) -> Cell? {
+  above = try from.moved(0, -1)
+  if before.supports(from) and after.has_footing(above) { above } else { none }
 }
