@@ -85,6 +85,19 @@ pub fn Gnat.after_tick(self, pane: Pane) -> Gnat? {
     }
   }
 
+  // At the top of a hop it hangs, until it finds footing or the hop runs out.
+  claim if 1 <= @hop_ticks_left <= 2 and not pane.has_footing(@cell) {
+    result is some(next)
+      and next.cell.row == @cell.row
+      and next.hop_ticks_left == if pane.has_footing(next.cell) { 0 } else { @hop_ticks_left - 1 }
+  }
+
+  // On foot it follows a ramp, if the next column has the top of a band within a row.
+  claim if result is some(next) and @hop_ticks_left <= 2 and pane.has_footing(@cell) {
+    level = Cell(next.cell.column, @cell.row)
+    if level != @cell and has_perch_within(pane, level, 1) { pane.is_perch(next.cell) }
+  }
+
   ahead = @cell_ahead(pane)
   if @is_rising() {
     Gnat { ..self, cell: ahead.moved(0, -1) else ahead, hop_ticks_left: @hop_ticks_left - 1 }
