@@ -37,6 +37,17 @@ pub fn App.apply(edit self, command: Command) {
     == if old @screen is :round(_) and command is :move(_) { 1 } else { 0 }
   claim Round.tick never called
 
+  // A move or a pause carries on with the same round, at the same time.
+  claim if old @screen is :round(before) and command is :move(_) | :pause {
+    @screen is :round(after)
+      and after.window == before.window
+      and after.time == before.time
+      and after.pane.blind_rows == before.pane.blind_rows
+      and if command is :pause {
+        after.pane == before.pane and after.gnat == before.gnat and after.jam == before.jam
+      }
+  }
+
   match command {
     :move(move) => if edit @screen is :round(round) { round.play(move) }
     :pause => if edit @screen is :round(round) { round.toggle_pause() }
@@ -55,6 +66,12 @@ pub fn App.tick(edit self) {
   // A round gets one tick, and no move that the player didn't make.
   claim Round.tick.calls.size == if old @screen is :round(_) { 1 } else { 0 }
   claim Round.play never called
+  claim if old @screen is :round(before) {
+    @screen is :round(after)
+      and after.window == before.window
+      and after.pane.moire == before.pane.moire
+      and if before.phase is :playing { after.time == before.time + 80ms } else { after == before }
+  }
 
   match edit @screen {
     :menu(menu) => menu.tick()

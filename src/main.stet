@@ -61,6 +61,13 @@ fn autosave(folder: Path, edit state: State) {
 // Another game may save a better time. This looks for one as soon as the clock stops, so that a win
 // is judged against it, and then each second until the clock runs again.
 fn reload(folder: Path, edit state: State) {
+  // No time is lost, even one that the file lacks, and a running round never waits for the disk.
+  claim every title, best in old state.app.best_times.by_window {
+    state.app.best_times.matches_or_beats(title, best)
+  }
+
+  claim if old state.app.is_playing() { storage.load never called }
+
   has_changed = ui.has_changed("playing", "{state.app.is_playing()}")
   if not state.app.is_playing() and (has_changed or ui.every("reload", 1s)) {
     // If the file has been damaged, the next save says so.

@@ -33,6 +33,11 @@ table round_command(key: Key) -> Command? {
 // This runs several times for each key or timer, so what it does outside a handler has to be safe
 // to repeat.
 pub fn show(edit app: App, palette: ColorSupport) {
+  // App's own claim covers its methods, but not replacing the whole of it.
+  claim every title, best in old app.best_times.by_window {
+    app.best_times.matches_or_beats(title, best)
+  }
+
   // This comes before anything that could start or stop the clock.
   if app.metronome.advance(ui.elapsed(), was_playing: app.is_playing()) { app.tick() }
 
