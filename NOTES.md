@@ -5,6 +5,12 @@
   one angle, and speaks of bands and not of a lattice. So a mesh here is one set of parallel threads.
 - The spec doesn't say what is under the window. The gnat "can stand only on the dark bands", so
   there is no sill to land on, and falling out of the window loses the round.
+- Should a round pause when the terminal stops taking output, as over a stalled connection? Today it
+  runs on unseen, so the gnat can fall or the blind come down. A signal during such a stall also ends
+  the game without another try at a save that had failed.
+- Should a round come back paused after Ctrl-Z? Today it carries on at once, from where it was.
+- Should NO_COLOR be obeyed, with just the glyphs to tell dark from light? Today it's overridden.
+- Should a pillar carry a gnat that's hopping up inside it? Today a slide leaves a rising gnat behind.
 
 ## What must always hold
 1. The bands that I see come from the spacing, offset and angle of the two meshes, and nothing else.
@@ -27,6 +33,7 @@
   are light and hold nothing. The round is lost as soon as one drop is covered.
 - The clock starts at the first move or at P, and counts ticks of 0.08 s. A terminal that becomes
   too small pauses it. The part of a tick that was played before a pause still counts.
+- A key that's pressed with Alt does nothing. Esc and another key within 50 ms count as that.
 - Every window is open from the start.
 - The game is drawn in color even under NO_COLOR, since light and dark are its rules.
 - If the file of best times can't be read at the start, the game says so, leaves it alone and exits

@@ -4,7 +4,7 @@ import ./grid { Cell }
 import ./pane { Pane }
 import ./windows { Window }
 
-// The clock counts ticks, so a slow terminal costs the player no time.
+// The clock counts ticks, so it keeps step with the gnat and the blind on a slow machine.
 pub const tick_length = 80ms
 
 const blind_time_per_row = 1s
