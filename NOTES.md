@@ -1,16 +1,7 @@
 # Notes
 
 ## Open questions
-- A woven mesh has threads in two directions, but the spec gives a mesh one spacing, one offset and
-  one angle, and speaks of bands and not of a lattice. So a mesh here is one set of parallel threads.
-- The spec doesn't say what is under the window. The gnat "can stand only on the dark bands", so
-  there is no sill to land on, and falling out of the window loses the round.
-- Should a round pause when the terminal stops taking output, as over a stalled connection? Today it
-  runs on unseen, so the gnat can fall or the blind come down. A signal during such a stall also ends
-  the game without another try at a save that had failed.
-- Should a round come back paused after Ctrl-Z? Today it carries on at once, from where it was.
-- Should NO_COLOR be obeyed, with just the glyphs to tell dark from light? Today it's overridden.
-- Should a pillar carry a gnat that's hopping up inside it? Today a slide leaves a rising gnat behind.
+None.
 
 ## What must always hold
 1. The bands that I see come from the spacing, offset and angle of the two meshes, and nothing else.
@@ -19,20 +10,31 @@
 4. I win a window exactly when my gnat has reached every drop of jam before the blind did.
 5. Only a win sets a best time, and a best time is never lost or made worse.
 6. Every window can be won, at a pace that a person can type.
+7. A band that I'm climbing inside never leaves my gnat behind while there's footing within three
+   columns in its row, and never carries it into thin air.
+8. Ctrl-Z never costs me a round, and never gains me time.
 
 ## Other rules
+- A mesh is one set of parallel threads.
+- There is no sill, and a fall loses the round.
 - The gnat stands on the cell below it. Dark cells never block it, so it can be inside a band, and
   can climb one by hopping. A hop rises three rows.
 - When the bands move, a standing gnat goes onto the top of one if that's at most two rows away.
   Otherwise it keeps its place while it has footing, and then shifts up to three columns to find some, or
-  a row up if it's inside the band. A faster band leaves it. Nothing carries a gnat while it's rising
-  in a hop.
+  a row up if it's inside the band. A faster band leaves it.
+- A gnat that's rising in a hop is only carried if it's inside a band: its own cell and the one below
+  are both dark just before the slide or turn. It stays where it is if it still has footing. Otherwise
+  it's swept along its row to the nearest footing within three columns, the left one on a tie, or else
+  left behind. It's never carried up or down, and keeps its heading and the rest of its hop.
 - The gnat collects a drop in its own row, from up to one column away. It does so from each cell
   of a ride, but not from the corner of a diagonal step.
 - The blind waits for a time that each window sets, and then covers a row each second. Covered cells
   are light and hold nothing. The round is lost as soon as one drop is covered.
 - The clock starts at the first move or at P, and counts ticks of 0.08 s. A terminal that becomes
   too small pauses it. The part of a tick that was played before a pause still counts.
+- Ctrl-Z pauses a running round just as P does, and suspends the game. The time away doesn't count. A
+  paused round, a finished one or the menu comes back as it was, and the whole screen is drawn again.
+- A round runs on while the terminal isn't taking output.
 - A key that's pressed with Alt does nothing. Esc and another key within 50 ms count as that.
 - Every window is open from the start.
 - The game is drawn in color even under NO_COLOR, since light and dark are its rules.
