@@ -26,6 +26,11 @@ pub fn Gnat.is_standing(self, pane: Pane) -> Bool { not @is_rising() and pane.ha
 
 fn Gnat.is_rising(self) -> Bool { @hop_ticks_left > hang_ticks }
 
+// Whether it's hopping up inside a band, and not off the top of one or into its underside.
+fn Gnat.is_climbing(self, pane: Pane) -> Bool {
+  @is_rising() and pane.supports(@cell) and pane.has_footing(@cell)
+}
+
 pub fn Gnat.hop(edit self, pane: Pane) {
   // There's no hopping off thin air.
   claim pane.has_footing(@cell) or self == old self
@@ -124,9 +129,35 @@ pub fn Gnat.carried_to(self, before: Pane, after: Pane) -> Cell {
   claim result == @cell or (before.has_footing(@cell) and after.has_footing(result))
   claim result.row == @cell.row or result.column == @cell.column
 
-  // It's never thrown far, and never pulled out of the three ticks in which a hop rises.
+  // It's never thrown far.
   claim (result.row - @cell.row).abs() <= 2 and (result.column - @cell.column).abs() <= 3
-  claim if @hop_ticks_left > 2 { result == @cell }
+
+  // In the three ticks in which a hop rises, only a band that it's inside carries it. That's to the
+  // nearest footing in its own row, and the left one on a tie.
+  claim if @hop_ticks_left > 2 {
+    if before.supports(@cell)
+        and before.has_footing(@cell)
+        and has_footing_within(after, @cell, 3) {
+      right = result.column - @cell.column
+      result.row == @cell.row
+        and after.has_footing(result)
+        and not has_footing_within(after, @cell, right.abs() - 1)
+        and if right > 0 { not has_footing_at(after, @cell, -right) }
+    } else {
+      result == @cell
+    }
+  }
+
+  // At no point in a climb does the band leave it behind, with footing within three columns.
+  claim if before.supports(@cell) and before.has_footing(@cell) {
+    every near: Cell {
+      if near.row == @cell.row
+          and (near.column - @cell.column).abs() <= 3
+          and after.has_footing(near) {
+        after.has_footing(result)
+      }
+    }
+  }
 
   // A band that it's inside never drops it while there's footing one cell away, in any direction.
   claim if @hop_ticks_left <= 2 and before.has_footing(@cell) and before.supports(@cell) {
@@ -154,6 +185,7 @@ pub fn Gnat.carried_to(self, before: Pane, after: Pane) -> Cell {
     }
   }
 
+  if @is_climbing(before) { return footing_beside(after, @cell) else @cell }
   if not @is_standing(before) { return @cell }
   nearest_perch(after, @cell, ride_rows)
     else footing_beside(after, @cell)
@@ -210,6 +242,11 @@ fn footing_beside(pane: Pane, from: Cell) -> Cell? {
     if has_footing_at(pane, from, right) {
       result is some(cell) and (cell.column - from.column).abs() <= right.abs()
     }
+  }
+
+  // A tie goes to the left.
+  claim if result is some(cell) and cell.column > from.column {
+    not has_footing_at(pane, from, from.column - cell.column)
   }
 
   for right in ride_columns {

@@ -99,10 +99,37 @@ test "a pillar that moves three columns at once sweeps it, and one that moves fo
   expect ride(Cell(46, 8), pillars, 4, 1) == Cell(46, 8)
 }
 
-test "a gnat that has begun a hop isn't carried" {
+test "a gnat that has begun a hop off the top of a band isn't carried" {
   var gnat = Gnat { cell: Cell(38, 10) }
   gnat.hop(level)
   expect gnat.carried_to(level, Pane { moire: level.moire.slid(4) }) == Cell(38, 10)
+}
+
+// Returns where a gnat that's rising in a hop is carried by a slide of that many notches.
+fn climb(from: Cell, pane: Pane, notches: Int) -> Cell {
+  gnat = Gnat { cell: from, hop_ticks_left: each(3..=5) }
+  gnat.carried_to(pane, Pane { ..pane, moire: pane.moire.slid(notches) })
+}
+
+test "a pillar sweeps a climbing gnat as far as it has to, up to three columns" {
+  (notches, column) = each((-1, 46), (1, 45), (3, 43), (4, 46))
+  expect climb(Cell(46, 8), pillars, notches) == Cell(column, 8)
+}
+
+test "a level band doesn't lift or lower a climbing gnat" {
+  expect climb(Cell(38, 12), level, each(-6..=6)) == Cell(38, 12)
+}
+
+test "a pillar doesn't sweep a gnat that has climbed behind the blind" {
+  covered = Pane { ..pillars, blind_rows: 9 }
+  expect climb(Cell(46, 8), covered, 1) == Cell(46, 8)
+}
+
+test "a climbing gnat goes left if the footing is as near on each side" {
+  fine = pane_with(Mesh { spacing: 1100 })
+  slid = Pane { moire: fine.moire.slid(5) }
+  expect slid.has_footing(Cell(8, 8)) and slid.has_footing(Cell(10, 8))
+  expect climb(Cell(9, 8), fine, 5) == Cell(8, 8)
 }
 
 test "in no window does a band that moves less than a row drop the gnat, away from the frame" {

@@ -22,6 +22,13 @@ fn Player.in_kitchen() -> Player {
   player
 }
 
+fn Player.in_window(title: Str) -> Player {
+  index = windows.all.find_where(window => window.title == title) else panic("no such window")
+  var player = Player()
+  player.press(down.repeat(index) + "\r")
+  player
+}
+
 fn Player.round(self) -> round.Round {
   :round(current) = @app.screen else panic("the menu is showing")
   current
@@ -70,6 +77,62 @@ test "up and space both hop" {
   player.press(each(up, " "))
   player.wait(3)
   expect player.round().gnat.cell.row == 7
+}
+
+fn Player.expect_gnat_at(self, column: grid.Column, row: grid.Row) {
+  expect @round().gnat.cell == grid.Cell(column, row)
+}
+
+fn Player.expect_rest_at(edit self, column: grid.Column, row: grid.Row) {
+  @wait(20)
+  @expect_gnat_at(column, row)
+  expect @round().phase is :playing
+}
+
+test "a pillar that slides takes a climbing gnat with it" {
+  (key, column) = each(("d", 10), ("a", 8))
+  var player = Player.in_window("Bathroom")
+  player.press(up + key + key)
+  player.expect_gnat_at(9, 14)
+
+  player.press(key)
+  player.expect_gnat_at(column, 14)
+  player.expect_rest_at(column, 11)
+}
+
+test "a pillar that turns takes a climbing gnat with it" {
+  var player = Player.in_window("Bathroom")
+  player.press(up + "www")
+  player.expect_gnat_at(11, 14)
+  player.expect_rest_at(11, 11)
+}
+
+test "a climbing gnat collects the jam that it's swept to" {
+  var player = Player.in_window("Bathroom")
+  for _ in 0..2 {
+    player.press(up)
+    player.wait(6)
+  }
+
+  player.expect_gnat_at(9, 8)
+  expect player.sees("Jam 1/8")
+
+  player.press(up + "d".repeat(22))
+  player.expect_gnat_at(35, 8)
+  expect player.sees("Jam 1/8")
+
+  player.press("d")
+  player.expect_gnat_at(37, 8)
+  expect player.sees("Jam 2/8")
+  player.expect_rest_at(37, 5)
+}
+
+test "a gnat that hops off the top of a ramp isn't swept along it" {
+  var player = Player.in_window("Pantry")
+  player.press(up + "a")
+  player.expect_gnat_at(10, 14)
+  expect player.round().pane.has_footing(grid.Cell(12, 14))
+  player.expect_rest_at(10, 15)
 }
 
 test "the letters move the front mesh, even with Caps Lock on" {
