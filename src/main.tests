@@ -292,6 +292,36 @@ test "pausing after every move doesn't hold the clock back" with scenarios {
   })
 }
 
+// This machine doesn't stop a program, so Ctrl-Z comes straight back. test/suspend.py stops one.
+test "a round comes back paused after Ctrl-Z, even with keys typed behind it" with scenarios {
+  typed_behind = each("", "d", "p")
+  on_machine(() => {
+    game = start_game()
+    press(game, "\x1b[B".repeat(4) + "\r", "Jam 0/8")
+    game.type_text("\x1b[C")
+    _ = tasks.sleep(100ms)
+    for _ in 0..2 {
+      game.type_text("\x1a{typed_behind}")
+      _ = tasks.sleep(10s)
+      screen = screen_of(game).text()
+      expect screen.contains("Time 0.08 s") and screen.contains("Paused. Any move carries on.")
+      expect gnat_on(game) == grid.Cell(10, 14)
+    }
+
+    game.type_text("p")
+    _ = tasks.sleep(100ms)
+    expect gnat_on(game) == grid.Cell(11, 14)
+  })
+}
+
+fn gnat_on(game: HostProcess) -> grid.Cell? {
+  for index, line in screen_of(game).text().lines() {
+    if line.char_list().find('ж') is some(at) { return grid.Cell(at - 2, index - 2) }
+  }
+
+  none
+}
+
 test "Alt-D doesn't throw a round away" with scenarios {
   on_machine(() => {
     game = start_game()

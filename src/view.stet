@@ -41,6 +41,12 @@ pub fn show(edit app: App, palette: ColorSupport) {
   // This comes before anything that could start or stop the clock.
   if app.metronome.advance(ui.elapsed(), was_playing: app.is_playing()) { app.tick() }
 
+  // The key is passed on, and the event loop then suspends the program.
+  ui.intercept_keys(event => {
+    if event is :key(:char('z'), :ctrl) { pause(edit app) }
+    false
+  })
+
   ui.with_size((columns, rows) => {
     if columns < screens.columns or rows < screens.rows { return ask_for_room(edit app) }
 
@@ -83,5 +89,10 @@ fn ask_for_room(edit app: App) {
   ui.text(
     "Make the terminal at least {screens.columns} by {screens.rows}, or press Ctrl-C to quit."
   )
+  pause(edit app)
+}
+
+// Unlike P, this never starts the clock.
+fn pause(edit app: App) {
   if app.is_playing() { app.apply(:pause) }
 }

@@ -9,6 +9,7 @@ const down = "\x1b[B"
 const right = "\x1b[C"
 const left = "\x1b[D"
 const escape = "\x1b"
+const ctrl_z = "\x1a"
 
 type Player { app: App, session: ui.Session }
 
@@ -187,7 +188,7 @@ test "a terminal that's too small pauses the round" {
 }
 
 type UpToATick = Int where 0 <= it <= 80
-type Interruption = nothing | pause | shrink | retry
+type Interruption = nothing | pause | suspend | shrink | retry
 data Spell { milliseconds: UpToATick, ended_by: Interruption }
 type Spells = List<Spell> where it.size <= 8
 
@@ -201,6 +202,10 @@ test "the clock shows the whole ticks that were played, however that's split up"
       :nothing => {}
       :pause => {
         player.press("p")
+        player.let_pass(130ms)
+      }
+      :suspend => {
+        player.press(ctrl_z)
         player.let_pass(130ms)
       }
       :shrink => for size in [(40, 10), (80, 24)] {
@@ -274,6 +279,15 @@ test "Enter goes on to the next window, but only after a win" {
 
   player.press("\r")
   expect player.sees("Pantry") and player.sees("Jam 0/6")
+}
+
+test "Ctrl-Z leaves the menu and a finished round as they were" {
+  var player = Player.in_kitchen()
+  player.win_kitchen()
+  player.press(each("", escape))
+  before = player.frame().runs()
+  player.press(ctrl_z)
+  expect player.frame().runs() == before
 }
 
 test "a faster win sets the best time, and a slower one or a fall doesn't" {
@@ -387,4 +401,22 @@ test "just the supporting cells are dark, whatever is pressed" (window: u8, pres
   }
 
   player.expect_true_picture()
+}
+
+test "Ctrl-Z pauses a running round as P does, and changes no other" (
+  window: u8,
+  presses: Presses,
+) {
+  var player = Player()
+  player.press(down.repeat(window % windows.all.size) + "\r")
+  for pressed in presses {
+    player.press(pressed.keys)
+    player.wait(1)
+  }
+
+  var expected = player.round()
+  if expected.phase is :playing { expected.toggle_pause() }
+  player.press(ctrl_z)
+  player.wait(5)
+  expect player.round() == expected
 }
