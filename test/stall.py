@@ -1,10 +1,13 @@
 #!/usr/bin/env python3
 """A time that couldn't be saved at first is saved at the end, even if the terminal has stalled."""
+import itertools
 import json
 import os
 import re
 import signal
+import termios
 import time
+from concurrent.futures import ThreadPoolExecutor
 
 from game import Game
 
@@ -47,4 +50,30 @@ def stop_reading_the_menu(game):
     time.sleep(3)
 
 
-check(stop_reading_the_menu, signal.SIGTERM)
+def stop_output(is_in_menu, key):
+    """This stalls it between two frames, where it still reads a key, and may then try to leave."""
+
+    def stall(game):
+        if is_in_menu:
+            game.press("\x1b")
+            game.wait_for("quit")
+
+        termios.tcflow(game.terminal, termios.TCOOFF)
+        game.press(key)
+        time.sleep(1)
+
+    return stall
+
+
+stalls = {"an unread menu": stop_reading_the_menu}
+for is_in_menu, key in itertools.product([False, True], ["", "q", "\x1b", "\x03", "\x1a"]):
+    place = "the menu" if is_in_menu else "a won round"
+    stalls[f"{key!r} in {place}"] = stop_output(is_in_menu, key)
+
+# Each game spends most of its time waiting, so they all run at once.
+cases = list(itertools.product(stalls, [signal.SIGTERM, signal.SIGHUP]))
+with ThreadPoolExecutor(len(cases)) as pool:
+    runs = [pool.submit(check, stalls[name], ending) for name, ending in cases]
+
+failures = [f"{case}: {run.exception()!r}" for case, run in zip(cases, runs) if run.exception()]
+assert not failures, f"{len(failures)} of {len(cases)} failed:\n" + "\n".join(failures)
