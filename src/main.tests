@@ -278,13 +278,14 @@ test "a game with no win saves nothing" with scenarios {
 }
 
 test "pausing after every move doesn't hold the clock back" with scenarios {
+  pause = each("p", "\x1a")
   on_machine(() => {
     game = start_game()
     game.type_text("\r")
     for key in "da".repeat(10).chars {
       game.type_text("{key}")
       _ = tasks.sleep(62ms)
-      game.type_text("p")
+      game.type_text(pause)
       _ = tasks.sleep(1500ms)
     }
 

@@ -46,6 +46,13 @@ fn Player.press(edit self, keys: Str) {
   _ = @frame()
 }
 
+// A Session takes no keys after Ctrl-Z, so this carries on in a new one, at the same time.
+fn Player.suspend_and_resume(edit self) {
+  @press(ctrl_z)
+  @session = ui.Session.new((80, 24))
+  @let_pass(@app.metronome.now)
+}
+
 fn Player.wait(edit self, ticks: Size) {
   for _ in 0..ticks { @let_pass(round.tick_length) }
 }
@@ -205,7 +212,7 @@ test "the clock shows the whole ticks that were played, however that's split up"
         player.let_pass(130ms)
       }
       :suspend => {
-        player.press(ctrl_z)
+        player.suspend_and_resume()
         player.let_pass(130ms)
       }
       :shrink => for size in [(40, 10), (80, 24)] {
@@ -221,6 +228,17 @@ test "the clock shows the whole ticks that were played, however that's split up"
 
     expect player.round().time == 80ms * (played / 80ms)
   }
+}
+
+test "the parts of a tick on each side of Ctrl-Z add up" {
+  var player = Player.in_kitchen()
+  for time in [3ms, 77ms] {
+    player.press(down)
+    player.let_pass(time)
+    player.suspend_and_resume()
+  }
+
+  expect player.round().time == 80ms
 }
 
 test "the menu lists every window, in front of bands that drift" {
@@ -416,7 +434,7 @@ test "Ctrl-Z pauses a running round as P does, and changes no other" (
 
   var expected = player.round()
   if expected.phase is :playing { expected.toggle_pause() }
-  player.press(ctrl_z)
+  player.suspend_and_resume()
   player.wait(5)
   expect player.round() == expected
 }
