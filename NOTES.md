@@ -43,4 +43,5 @@ None.
 - A game takes in other games' best times whenever its clock stops, and each second while it's stopped.
   If it can't read the file then, it carries on with the times that it has.
 - A best time is saved as soon as it's set. If that fails, the screen says so, and it's tried again
-  with the next best time and on quitting. If the last try fails, the game exits with 1.
+  with the next best time, at Ctrl-Z, on quitting and at a signal, even if the terminal isn't taking
+  output. If the last try fails, the game exits with 1.

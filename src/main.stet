@@ -9,6 +9,7 @@ import terminal
 import extra/term_ui as ui
 import ./app { App }
 import ./best_times { BestTimes }
+import ./rescue { Rescue }
 import ./storage
 import ./view
 
@@ -21,6 +22,8 @@ const time_to_stop = 5s
 // `last_tried` is the best of the times that came from the file, or that a save has been tried for.
 type State { app: App, last_tried: BestTimes }
 
+fn State.needs_saving(self) -> Bool { @app.has_unsaved_times or @app.best_times != @last_tried }
+
 // Nothing else touches a file.
 claim never uses files except [storage.load, storage.save]
 
@@ -31,12 +34,18 @@ fn choose_palette() -> colors.ColorSupport {
 }
 
 // Each new best time gets one try here, so that a bad disk can't keep stalling the game. One that
-// fails is tried again with the next, and at the end.
-fn autosave(folder: Path, edit state: State) {
+// fails is tried again with the next, and before the screen is left, since that waits for the
+// terminal and may never finish.
+fn autosave(folder: Path, edit state: State, is_leaving: Bool) {
   // Times that haven't been tried always start the timer, and are saved when it fires.
   claim (ui.every called) == (old state.app.best_times != old state.last_tried)
   claim before ui.every(_, period) { period <= 1ms }
-  claim (storage.save called) == (ui.every returned true)
+
+  // Otherwise there's a save just when the screen is left with a time that may not be in the file.
+  claim (storage.save called)
+    == (ui.every returned true
+      or (is_leaving
+        and (old state.app.has_unsaved_times or old state.app.best_times != old state.last_tried)))
   claim before storage.save(place, times) {
     identical(place, folder) and times == old state.app.best_times
   }
@@ -51,7 +60,8 @@ fn autosave(folder: Path, edit state: State) {
 
   claim identical(state.app.best_times, old state.app.best_times)
 
-  if state.app.best_times != state.last_tried and ui.every("save", 1ms) {
+  is_due = state.app.best_times != state.last_tried and ui.every("save", 1ms)
+  if is_due or (is_leaving and state.needs_saving()) {
     state.last_tried = state.app.best_times
     state.app.has_unsaved_times = false
     storage.save(folder, state.app.best_times) catch _ { state.app.has_unsaved_times = true }
@@ -81,12 +91,17 @@ fn reload(folder: Path, edit state: State) {
 fn run_on_screen(folder: Path, edit state: State) -> ui.Ending {
   palette = choose_palette()
   options = ui.Options { palette, uses_mouse: false }
-  (ending, received) = terminal.full_screen(time_to_stop, screen => with ScreenIo = screen.io() {
-    ui.run(edit state, options, (edit draft, edit provider) => with ui.View = edit provider {
-      view.show(edit draft.app, palette)
-      reload(folder, edit draft)
-      autosave(folder, edit draft)
-    })
+  (ending, received) = terminal.full_screen(time_to_stop, screen => {
+    with ScreenIo = screen.io(), Rescue = rescue.Unsaved() {
+      rescue.save_before_cancel(folder, () => {
+        ui.run(edit state, options, (edit draft, edit provider) => with ui.View = edit provider {
+          is_leaving = view.show(edit draft.app, palette)
+          reload(folder, edit draft)
+          autosave(folder, edit draft, is_leaving)
+          Rescue.set_times(if draft.needs_saving() { draft.app.best_times } else { none })
+        })
+      })
+    }
   })
 
   // If a signal stopped the program, it exits by that signal once main has returned.
@@ -106,7 +121,7 @@ fn main() -> u8 {
     return io.report(1, "interference: can't use the terminal: {e}")
   }
 
-  if state.app.has_unsaved_times or state.app.best_times != state.last_tried {
+  if state.needs_saving() {
     storage.save(folder, state.app.best_times) catch e {
       return io.report(1, "interference: can't save the best times: {e}")
     }

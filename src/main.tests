@@ -214,6 +214,20 @@ test "a failed save is tried again at Ctrl-C or a signal" with scenarios {
   })
 }
 
+test "a failed save is tried again at Ctrl-Z" with scenarios {
+  on_machine(() => {
+    game = start_game()
+    main_host().edit_disk(disk => { disk.free_bytes = 0 })
+    win_kitchen(game)
+    press(game, "", "couldn't be saved")
+
+    main_host().edit_disk(disk => { disk.free_bytes = 1 << 20 })
+    game.type_text("\x1a")
+    expect becomes_true(5s, () => not screen_of(game).text().contains("couldn't be saved"))
+    expect read_file(saved_file) == kitchen_in(4720)
+  })
+}
+
 test "a file that's damaged during a game is left alone" with scenarios {
   on_machine(() => {
     game = start_game()

@@ -31,8 +31,8 @@ table round_command(key: Key) -> Command? {
 }
 
 // This runs several times for each key or timer, so what it does outside a handler has to be safe
-// to repeat.
-pub fn show(edit app: App, palette: ColorSupport) {
+// to repeat. Returns whether it's handling a key that quits or suspends the program.
+pub fn show(edit app: App, palette: ColorSupport) -> Bool {
   // App's own claim covers its methods, but not replacing the whole of it.
   claim every title, best in old app.best_times.by_window {
     app.best_times.matches_or_beats(title, best)
@@ -41,9 +41,12 @@ pub fn show(edit app: App, palette: ColorSupport) {
   // This comes before anything that could start or stop the clock.
   if app.metronome.advance(ui.elapsed(), was_playing: app.is_playing()) { app.tick() }
 
-  // The key is passed on, and the event loop then suspends the program.
+  // These keys are passed on. It's the event loop that quits at Ctrl-C and suspends at Ctrl-Z.
+  var is_leaving = false
   ui.intercept_keys(event => {
     if event is :key(:char('z'), :ctrl) { pause(edit app) }
+    is_leaving = event is :key(:char('c' | 'z'), :ctrl)
+      or (event is :key(key, :plain) and quits(app, ignoring_case(key)))
     false
   })
 
@@ -66,12 +69,17 @@ pub fn show(edit app: App, palette: ColorSupport) {
   if app.is_playing() {
     _ = ui.after("tick {ui.elapsed().ms()}", app.metronome.until_tick())
   }
+
+  is_leaving
 }
 
-// Returns whether the key means anything. Q doesn't quit a round, since it's right beside A and W.
+// Q doesn't quit a round, since it's right beside A and W.
+fn quits(app: App, key: Key) -> Bool { app.screen is :menu(_) and key is :char('q') | :escape }
+
+// Returns whether the key means anything.
 fn press(edit app: App, key: Key) -> Bool {
   match app.screen {
-    :menu(_) if key is :char('q') | :escape => ui.quit()
+    _ if quits(app, key) => ui.quit()
     :menu(_) => app.apply(menu_command(key) else return false)
     :round(current) if current.phase is :won and key is :enter => app.apply(:start_next)
     :round(_) => app.apply(round_command(key) else return false)

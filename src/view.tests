@@ -36,7 +36,9 @@ fn Player.round(self) -> round.Round {
 }
 
 fn Player.frame(edit self) -> tui.Frame {
-  @session.render((edit provider) => with ui.View = edit provider { show(edit @app, :true_color) })
+  @session.render((edit provider) => with ui.View = edit provider {
+    _ = show(edit @app, :true_color)
+  })
 }
 
 fn Player.sees(edit self, text: Str) -> Bool { @frame().text().contains(text) }
