@@ -283,6 +283,15 @@ test "a file of times that can't be read isn't taken for a missing one" with sce
   })
 }
 
+test "a folder in the place of the file is named once" with scenarios {
+  on_machine(() => {
+    write_file("{saved_file}/inside", "")
+    result = run_command("")
+    expect result.exit_code == 1
+    expect result.stderr == "interference: can't read {saved_file}: it's a folder\n"
+  })
+}
+
 test "a game with no win saves nothing" with scenarios {
   on_machine(() => {
     game = start_game()
