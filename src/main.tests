@@ -292,6 +292,37 @@ test "a folder in the place of the file is named once" with scenarios {
   })
 }
 
+table Obstacle   | reason: Str {
+  folder         | "it's a folder"
+  file_as_folder | "it isn't a folder"
+  no_access      | "access is denied"
+  not_json       | "must be JSON"
+  negative_time  | "a time is negative"
+}
+
+fn Obstacle.put_in_place(self) {
+  match self {
+    :folder => write_file("{saved_file}/inside", "")
+    :file_as_folder => write_file("/home/player/.local/state/interference", "")
+    :no_access => {
+      write_file(saved_file, kitchen_in(9000))
+      main_host().edit_disk(disk => disk.denied.push(saved_file))
+    }
+    :not_json => write_file(saved_file, "shopping list")
+    :negative_time => write_file(saved_file, kitchen_in(-1))
+  }
+}
+
+test "whatever stops a read, the message has the file once and the reason" with scenarios {
+  obstacle = each(Obstacle.all)
+  on_machine(() => {
+    obstacle.put_in_place()
+    result = run_command("")
+    expect result.exit_code == 1 and result.stderr.contains(obstacle.reason)
+    expect result.stderr.count(saved_file) == 1
+  })
+}
+
 test "a game with no win saves nothing" with scenarios {
   on_machine(() => {
     game = start_game()
