@@ -38,8 +38,8 @@ None.
 - A key that's pressed with Alt does nothing. Esc and another key within 50 ms count as that.
 - Every window is open from the start.
 - The game is drawn in color even under NO_COLOR, since light and dark are its rules.
-- If the file of best times can't be read at the start, the game says so, leaves it alone and exits
-  with 1.
+- If the file of best times can't be read at the start, the game names it once, gives the reason,
+  leaves it alone and exits with 1.
 - A game takes in other games' best times whenever its clock stops, and each second while it's stopped.
   If it can't read the file then, it carries on with the times that it has.
 - A best time is saved as soon as it's set. If that fails, the screen says so, and it's tried again

@@ -5,6 +5,7 @@ import cli
 import colors
 import io
 import screen_io { ScreenIo }
+import system
 import terminal
 import extra/term_ui as ui
 import ./app { App }
@@ -113,7 +114,11 @@ fn main() -> u8 {
   _ = cli.read<Options>("interference") catch e { return cli.report(e) }
   folder = storage.folder()
   loaded = storage.load(folder) catch e {
-    return io.report(1, "interference: can't read {storage.file_in(folder).display()}: {e}")
+    // The disk's failures name the file themselves.
+    return io.report(1, match e {
+      io.Error(failure) => "interference: can't read {system.unquoted_line(failure.unquoted())}"
+      else => "interference: can't read {storage.file_in(folder).display()}: {e}"
+    })
   }
 
   var state = State { app: App(loaded), last_tried: loaded }
