@@ -1,7 +1,8 @@
 # Notes
 
 ## Open questions
-None.
+- Should P and Ctrl-Z take effect while the terminal isn't taking output? Today the terminal library
+  holds keys back until it does, so a round can still be lost to the stall after either is pressed.
 
 ## What must always hold
 1. The bands that I see come from the spacing, offset and angle of the two meshes, and nothing else.
