@@ -1,8 +1,7 @@
 # Notes
 
 ## Open questions
-- Should P and Ctrl-Z take effect while the terminal isn't taking output? Today the terminal library
-  holds keys back until it does, so a round can still be lost to the stall after either is pressed.
+None.
 
 ## What must always hold
 1. The bands that I see come from the spacing, offset and angle of the two meshes, and nothing else.
@@ -13,7 +12,12 @@
 6. Every window can be won, at a pace that a person can type.
 7. A band that I'm climbing inside never leaves my gnat behind while there's footing within three
    columns in its row, and never carries it into thin air.
-8. Ctrl-Z never costs me a round, and never gains me time.
+8. Ctrl-Z never gains me time, and never costs me a round while the terminal is taking output. Keys
+   wait for a stalled terminal, so a round can still be lost to a stall after Ctrl-Z or P.
+9. A number always gives the same window and the same par run, on any machine, whatever I've played
+   before.
+10. If I press a par run's keys on the same ticks, I win in exactly its par.
+11. Watching never sets or changes a best time.
 
 ## Other rules
 - A mesh is one set of parallel threads.
@@ -36,8 +40,26 @@
 - Ctrl-Z pauses a running round just as P does, and suspends the game. The time away doesn't count. A
   paused round, a finished one or the menu comes back as it was, and the whole screen is drawn again.
 - A round runs on while the terminal isn't taking output.
-- A key that's pressed with Alt does nothing. Esc and another key within 50 ms count as that.
+- A key that's pressed with Alt does nothing, except to end a number that's being typed. Esc and another
+  key within 50 ms count as that.
 - Every window is open from the start.
+- A par run is a win by the ordinary rules, with at least three ticks from each key to the next. A par
+  is at most 20 s. On the street it's at least 6 s, and the run never goes over 5 s without a drop.
+- No two street windows are alike in meshes, start and jam. The hint gives both spacings and the back
+  mesh's angle. The gnat starts standing, with no drop in reach.
+- A street window has five to ten drops, in different cells. The outermost are at least 40 columns and
+  8 rows apart. At least one can't be reached without a slide or a turn, even by waiting for the blind.
+- A street window's blind waits for twice its par, rounded up to a whole second.
+- Any ten numbers in a row include one that starts with floors, one with ramps and one with pillars,
+  going by the gauge's arrow: upright, slanted and level.
+- The list's eighth line starts at the lowest number that has no best time when the game starts, or at
+  No. 1 if all have one. After that it's the last one chosen or played, whatever other games save.
+- On the list, a fourth digit starts a new number. So does one after any other key, even a key that
+  does nothing else. A 0 that would start one is ignored, and doesn't go to the eighth line.
+- Choosing or opening a window takes under a quarter of a second.
+- Enter after a win goes from Skylight to No. 1, on by number, and from No. 999 to Kitchen.
+- V gives up any round in progress. While I watch, my own moves do nothing, and only P resumes after a
+  pause. Ctrl-Z and a terminal that's too small pause it, as they do a round.
 - The game is drawn in color even under NO_COLOR, since light and dark are its rules.
 - If the file of best times can't be read at the start, the game names it once, gives the reason,
   leaves it alone and exits with 1.
