@@ -97,12 +97,16 @@ fn draw_menu(edit frame: Frame, menu: Menu, best_times: BestTimes, palette: Colo
 }
 
 fn menu_card(menu: Menu, best_times: BestTimes) -> Frame {
-  var card = Frame.new((32, windows.all.size + 4))
-  card.put(4, 1, "RIDING THE INTERFERENCE", strong)
+  var card = Frame.new((41, windows.all.size + 5))
+  card.put(9, 1, "RIDING THE INTERFERENCE", strong)
+  card.put(23, 3, "Best        Par", faint)
   for index, window in windows.all {
     (mark, style) = if window == menu.chosen { ("ж", chosen) } else { (" ", plain) }
-    card.put(2, 3 + index, "{mark} {window.title}", style)
-    card.put(20, 3 + index, best_text(best_times.by_window.get(window.title)).pad_start(7), style)
+    (row, best) = (4 + index, best_times.by_window.get(window.title))
+    card.put(2, row, "{mark} {window.title}", style)
+    card.put(20, row, best_text(best).pad_start(7), style)
+    if window.par.is_met_by(best) { card.put(28, row, "★", good) }
+    card.put(31, row, stopwatch(window.par.time).pad_start(7), style)
   }
 
   card
@@ -134,13 +138,14 @@ fn draw_status(edit frame: Frame, round: Round, best: Duration?) {
   drops = round.window.jam.size
   frame.put(1, 0, round.window.title, strong)
   frame.put(14, 0, "Jam {drops - round.jam.size}/{drops}", plain)
-  frame.put(26, 0, "Time {stopwatch(round.time)}", plain)
+  frame.put(24, 0, "Time {stopwatch(round.time)}", plain)
   if round.time_left() is some(left) {
     style = if left < hurry_below { bad } else { plain }
-    frame.put(43, 0, "Blind in {left.ms().ceil_div(1000)} s", style)
+    frame.put(38, 0, "Blind in {left.ms().ceil_div(1000)} s", style)
   }
 
-  frame.put(63, 0, "Best {best_text(best)}", plain)
+  frame.put(53, 0, "Best {best_text(best)}", plain)
+  frame.put(67, 0, "Par {stopwatch(round.window.par.time)}", plain)
 }
 
 fn round_message(round: Round, best: Duration?) -> (Text, Style) {

@@ -13,8 +13,9 @@ const ctrl_z = "\x1a"
 
 type Player { app: App, session: ui.Session }
 
-fn Player.new() -> Player {
-  Player { app: App(BestTimes {}), session: ui.Session.new((80, 24)) }
+fn Player.new(saved: [(Text, Duration)] = []) -> Player {
+  app = App(BestTimes { by_window: Map.of_pairs(saved) })
+  Player { app, session: ui.Session.new((80, 24)) }
 }
 
 fn Player.in_kitchen() -> Player {
@@ -42,6 +43,11 @@ fn Player.frame(edit self) -> tui.Frame {
 }
 
 fn Player.sees(edit self, text: Str) -> Bool { @frame().text().contains(text) }
+
+fn Player.line_with(edit self, text: Str) -> Text {
+  screen = @frame().text()
+  "{screen.lines().first_where(line => line.contains(text)) else panic("no line has {text}")}"
+}
 
 fn Player.press(edit self, keys: Str) {
   @session.send_keys(keys)
@@ -329,6 +335,22 @@ test "a faster win sets the best time, and a slower one or a fall doesn't" {
   player.wait(3)
   player.press(escape)
   expect player.sees("Kitchen          4.72 s")
+}
+
+test "a round and the list show the par beside the best time, in 78 columns" {
+  var player = Player([("Skylight", 12720ms)])
+  player.session.resize((78, 24))
+  expect player.sees("Skylight        12.72 s    12.64 s")
+
+  player.press(up + "\r")
+  expect player.sees("Jam 0/10  Time 0.00 s   Blind in 14 s  Best 12.72 s  Par 12.64 s")
+}
+
+test "the list stars a best time that's at or under par" {
+  (over_par, has_star) = each((-80ms, true), (0s, true), (80ms, false))
+  var player = Player([("Pantry", windows.all[1].par.time + over_par)])
+  expect player.line_with("Pantry").contains("★") == has_star
+  expect player.frame().text().count("★") == if has_star { 1 } else { 0 }
 }
 
 // Looks at each cell of the window, on the whole screen as the player sees it.

@@ -1,6 +1,7 @@
 // The windows of the house, which are the game's levels.
 import ./grid { Cell }
 import ./moire { Mesh, Moire }
+import ./par { Par }
 
 // The color of the light outside. It's always pale, so that it can't be taken for a dark band.
 pub type Pale = Int where 190 <= it <= 255
@@ -15,6 +16,7 @@ pub data Window {
   jam: List<Cell>,
   // How long it is until the blind starts down.
   blind_delay: Duration,
+  par: Par,
 } where jam.size > 0
 
 pub const kitchen = Window {
@@ -25,6 +27,7 @@ pub const kitchen = Window {
   start: Cell(8, 10),
   jam: [Cell(20, 10), Cell(34, 5), Cell(50, 2), Cell(68, 14)],
   blind_delay: 40s,
+  par: Par(10.56s, "→··DDDDDD↓DDDDD→DDDDDAAAAA↓AAAAAAAAAAAAAAAAAA"),
 }
 
 const pantry = Window {
@@ -35,6 +38,7 @@ const pantry = Window {
   start: Cell(10, 14),
   jam: [Cell(24, 12), Cell(45, 9), Cell(66, 6), Cell(52, 1), Cell(8, 4), Cell(68, 14)],
   blind_delay: 30s,
+  par: Par(9.12s, "→SS↑SSSSSDDDS·DDSSS↓←S····D·D······↑··"),
 }
 
 const nursery = Window {
@@ -48,6 +52,7 @@ const nursery = Window {
   start: Cell(38, 8),
   jam: [Cell(58, 5), Cell(72, 2), Cell(72, 14), Cell(17, 11), Cell(3, 14), Cell(3, 2)],
   blind_delay: 25s,
+  par: Par(11.44s, "→·····↑·WWWSSSSSS←A·······AAA·AAAAAAWWWA·S↑SSS↑→"),
 }
 
 const landing = Window {
@@ -70,6 +75,7 @@ const landing = Window {
     Cell(58, 15),
   ],
   blind_delay: 22s,
+  par: Par(11.52s, "→············←···D···↑AS·↑→AAWAA·SS↓·AAASSSS→···"),
 }
 
 const bathroom = Window {
@@ -89,6 +95,7 @@ const bathroom = Window {
     Cell(58, 16),
   ],
   blind_delay: 18s,
+  par: Par(8.56s, "↑↑↑↑→↑···↓D→·↑↑AA↑↓↑↑→A··↓→↑DD↑←↓↑↑↑"),
 }
 
 const attic = Window {
@@ -112,6 +119,7 @@ const attic = Window {
     Cell(38, 9),
   ],
   blind_delay: 18s,
+  par: Par(11.2s, "←····→··S←S······S···S→AD·↑·AA↑↑··AW·WW·↑S·↑←S↑"),
 }
 
 const skylight = Window {
@@ -136,6 +144,7 @@ const skylight = Window {
     Cell(3, 14),
   ],
   blind_delay: 12s,
+  par: Par(12.64s, "A→AA↑········↑··D····W·↑DDDDD←····SD····D······S·····"),
 }
 
 // From the easiest to the hardest.

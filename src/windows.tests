@@ -20,3 +20,14 @@ test "each window's mesh turns as far as both of its stops" {
 test "every window can be won at four keys a second" {
   expect find_a_win(all[each(0..all.size)]) is not none
 }
+
+test "each window's par run wins it in exactly its par, which is at most 20 s" {
+  window = all[each(0..all.size)]
+  var round = Round(window)
+  for beat in window.par.run {
+    expect not round.is_over()
+    par.play_beat(edit round, beat)
+  }
+
+  expect round.phase is :won and round.time == window.par.time and round.time <= 20s
+}
