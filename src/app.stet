@@ -3,11 +3,12 @@ import ./best_times { BestTimes }
 import ./menu { Menu }
 import ./metronome { Metronome }
 import ./round { Move, Round }
+import ./watch { Watch }
 import ./windows { Window }
 
-pub type Screen = menu(Menu) | round(Round)
+pub type Screen = menu(Menu) | round(Round) | watch(Watch)
 
-pub type Command = move(Move) | pause | start | start_next | leave | choose(places: Int)
+pub type Command = move(Move) | pause | start | start_next | watch | leave | choose(places: Int)
 
 pub type App {
   pub readonly screen: Screen,
@@ -26,16 +27,38 @@ pub fn App.new(take best_times: BestTimes) -> App {
   App { screen: :menu(Menu(windows.kitchen)), best_times, metronome: Metronome() }
 }
 
-pub fn App.is_playing(self) -> Bool { @screen is :round(round) and round.phase is :playing }
+// The round that's on the screen, whether it's the player's own or a par run.
+pub fn Screen.shown_round(self) -> read Round? {
+  match self {
+    :menu(_) => none
+    :round(round) => round
+    :watch(watch) => watch.round
+  }
+}
+
+pub fn App.is_playing(self) -> Bool {
+  @screen.shown_round() is some(round) and round.phase is :playing
+}
 
 pub fn App.apply(edit self, command: Command) {
   claim @keeps_fair_times(old @best_times)
 
   // A round gets just the move that was asked for, and no time passes.
-  claim before Round.play(_, move) { command == :move(move) }
-  claim Round.play.calls.size
-    == if old @screen is :round(_) and command is :move(_) { 1 } else { 0 }
+  claim if command is not :watch {
+    Round.play.calls.size == if old @screen is :round(_) and command is :move(_) { 1 } else { 0 }
+  }
+
+  claim before Round.play(_, move) { command == :move(move) or command is :watch }
   claim Round.tick never called
+
+  // Watching never sets or changes a best time, and the player's moves do nothing to the run.
+  claim if old @screen is :watch(_) or command is :watch { @best_times == old @best_times }
+  claim if old @screen is :watch(_) and command is :move(_) { @screen == old @screen }
+
+  // A par run's round never becomes the player's. Theirs starts afresh.
+  claim if old @screen is :watch(_) and @screen is :round(own) {
+    own.time == 0s and own.phase is :paused and own.jam == own.window.jam
+  }
 
   // A move or a pause carries on with the same round, at the same time.
   claim if old @screen is :round(before) and command is :move(_) | :pause {
@@ -50,9 +73,14 @@ pub fn App.apply(edit self, command: Command) {
 
   match command {
     :move(move) => if edit @screen is :round(round) { round.play(move) }
-    :pause => if edit @screen is :round(round) { round.toggle_pause() }
-    :start => @start(@window())
-    :start_next => @start(@window().neighbor(1))
+    :pause => match edit @screen {
+      :menu(_) => {}
+      :round(round) => round.toggle_pause()
+      :watch(watch) => watch.toggle_pause()
+    }
+    :start => @start(:round(Round(@window())))
+    :start_next => @start(:round(Round(@window().neighbor(1))))
+    :watch => @start(:watch(Watch(@window())))
     :leave => @screen = :menu(Menu(@window()))
     :choose(places) => @screen = :menu(Menu(@window().neighbor(places)))
   }
@@ -64,8 +92,11 @@ pub fn App.tick(edit self) {
   claim @keeps_fair_times(old @best_times)
 
   // A round gets one tick, and no move that the player didn't make.
-  claim Round.tick.calls.size == if old @screen is :round(_) { 1 } else { 0 }
-  claim Round.play never called
+  claim if old @screen is not :watch(_) {
+    Round.tick.calls.size == (if old @screen is :round(_) { 1 } else { 0 })
+      and Round.play never called
+  }
+
   claim if old @screen is :round(before) {
     @screen is :round(after)
       and after.window == before.window
@@ -73,9 +104,13 @@ pub fn App.tick(edit self) {
       and if before.phase is :playing { after.time == before.time + 80ms } else { after == before }
   }
 
+  // Watching never sets or changes a best time, even as the run wins.
+  claim if old @screen is :watch(_) { @screen is :watch(_) and @best_times == old @best_times }
+
   match edit @screen {
     :menu(menu) => menu.tick()
     :round(round) => round.tick()
+    :watch(watch) => watch.tick()
   }
 
   @record_any_win()
@@ -103,8 +138,8 @@ spec fn App.keeps_fair_times(self, before: BestTimes) -> Bool {
   }
 }
 
-fn App.start(edit self, window: Window) {
-  @screen = :round(Round(window))
+fn App.start(edit self, take screen: Screen) {
+  @screen = screen
   @metronome.reset()
 }
 
@@ -118,5 +153,6 @@ fn App.window(self) -> Window {
   match @screen {
     :menu(menu) => menu.chosen
     :round(round) => round.window
+    :watch(watch) => watch.round.window
   }
 }

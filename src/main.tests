@@ -118,6 +118,30 @@ test "typing four keys a second wins each window in turn, and saves its time" wi
   })
 }
 
+test "watching Kitchen ends in its par whatever I tap, and leaves my best time" with scenarios {
+  (saved, best) = each((none, "-"), (some(kitchen_in(30_000)), "30.00 s"))
+  on_machine(() => {
+    if saved is some(contents) { write_file(saved_file, contents) }
+    game = start_game()
+    press(game, "v", "Watching")
+    for _ in 0..20 {
+      game.type_text("d\x1b[D")
+      _ = tasks.sleep(500ms)
+    }
+
+    // The run takes as long as its clock says.
+    expect not screen_of(game).text().contains("Par is")
+    _ = tasks.sleep(700ms)
+    screen = screen_of(game).text()
+    expect screen.contains("Par is 10.56 s. Press R to try it yourself.")
+    expect screen.contains("Jam 4/4") and screen.contains("Time 10.56 s")
+
+    press(game, "\x1b", "Kitchen         {best.pad_start(7)}    10.56 s")
+    game.type_text("q")
+    expect game.wait_for_exit(5s) == 0 and read_file(saved_file) == saved
+  })
+}
+
 test "a slower win in another game doesn't replace the best time" with scenarios {
   on_machine(() => {
     (fast, slow) = (start_game(), start_game())

@@ -7,8 +7,10 @@ import ./gauge
 import ./grid
 import ./menu { Menu }
 import ./pane { Pane }
+import ./par
 import ./picture
 import ./round { Round }
+import ./watch { Watch }
 import ./windows
 
 pub const columns = grid.columns + 2
@@ -22,11 +24,13 @@ const message_row = rows - 2
 const keys_row = rows - 1
 
 const hurry_below = 5s
+const beats_shown = 30
 
 const plain = Style {}
 const strong = Style { bold: true }
 const faint = Style { dim: true }
 const chosen = Style { color: :yellow, bold: true }
+const pressed = Style { ..chosen, reverse: true }
 const good = Style { color: :green, bold: true }
 const bad = Style { color: :red, bold: true }
 const wood = Style { color: :rgb(185, 145, 80) }
@@ -42,12 +46,24 @@ const round_keys: [(Str, Str)] = [
   ("Esc", "windows"),
 ]
 
-const menu_keys: [(Str, Str)] = [("↑↓", "choose"), ("Enter", "play"), ("Q", "quit")]
+const watch_keys: [(Str, Str)] = [
+  ("P", "pause"),
+  ("V", "watch again"),
+  ("R Enter", "play"),
+  ("Esc", "windows"),
+]
+
+const menu_keys: [(Str, Str)] = [
+  ("↑↓", "choose"),
+  ("Enter", "play"),
+  ("V", "watch par"),
+  ("Q", "quit"),
+]
 
 pub fn draw(app: App, palette: ColorSupport) -> Frame {
   // A round's picture goes on the screen once, and then nothing is written in any of its rows.
   claim before Frame.put_frame(_, _, row, inside) {
-    if app.screen is :round(_) {
+    if app.screen is not :menu(_) {
       Frame.put_frame never called
         and row == picture_top
         and last picture.paint returned painted
@@ -55,10 +71,14 @@ pub fn draw(app: App, palette: ColorSupport) -> Frame {
     }
   }
 
-  claim before picture.paint(painted, _) { app.screen is :round(round) and painted == round }
+  claim before picture.paint(painted, _) {
+    (app.screen is :round(round) and painted == round)
+      or (app.screen is :watch(watch) and painted == watch.round)
+  }
+
   claim Frame.put_frame called
   claim before Frame.put(_, _, row, _, _) {
-    if app.screen is :round(_) and Frame.put_frame called {
+    if app.screen is not :menu(_) and Frame.put_frame called {
       row < picture_top or row >= picture_top + grid.rows
     }
   }
@@ -69,8 +89,8 @@ pub fn draw(app: App, palette: ColorSupport) -> Frame {
   var frame = Frame.new((columns, rows))
   match app.screen {
     :menu(menu) => draw_menu(edit frame, menu, app.best_times, palette)
-    :round(round) =>
-      draw_round(edit frame, round, app.best_times.by_window.get(round.window.title), palette)
+    :round(round) => draw_own_round(edit frame, round, app.best_times, palette)
+    :watch(watch) => draw_watch(edit frame, watch, app.best_times, palette)
   }
 
   if app.has_unsaved_times {
@@ -112,14 +132,44 @@ fn menu_card(menu: Menu, best_times: BestTimes) -> Frame {
   card
 }
 
+fn draw_own_round(edit frame: Frame, round: Round, best_times: BestTimes, palette: ColorSupport) {
+  best = best_times.by_window.get(round.window.title)
+  draw_round(edit frame, round, best, palette)
+  (message, style) = round_message(round, best)
+  frame.put(1, message_row, message, style)
+  draw_keys(edit frame, round_keys)
+
+  // The row of keys is full, so this one goes just below the par.
+  frame.put(66, frame_top, " V", strong)
+  frame.put(68, frame_top, " watch ", faint)
+}
+
+fn draw_watch(edit frame: Frame, watch: Watch, best_times: BestTimes, palette: ColorSupport) {
+  draw_round(edit frame, watch.round, best_times.by_window.get(watch.round.window.title), palette)
+  draw_run(edit frame, watch)
+  (message, style) = watch_message(watch.round)
+  frame.put(1, message_row, message, style)
+  draw_keys(edit frame, watch_keys)
+}
+
+// Writes the latest beats along the bottom edge. A key lights up as it's pressed, and goes out
+// before the next beat, so that each of a row of Ds can be seen.
+fn draw_run(edit frame: Frame, watch: Watch) {
+  frame.put(1, frame_bottom, " Watching".pad_end(grid.columns), chosen)
+  beats = watch.beats_so_far().last_items(beats_shown)
+  is_fresh = watch.ticks_into_beat() < par.ticks_per_beat - 1
+  for index, beat in beats {
+    is_lit = is_fresh and index == beats.size - 1
+    style = if beat is none { faint } else if is_lit { pressed } else { plain }
+    frame.put(13 + 2 * index, frame_bottom, "{par.symbol(beat)}", style)
+  }
+}
+
 // Nothing is written over the window, so every cell of it can always be seen.
 fn draw_round(edit frame: Frame, round: Round, best: Duration?, palette: ColorSupport) {
   draw_window(edit frame, picture.paint(round, palette))
   draw_status(edit frame, round, best)
   frame.put(1, gauge_row, gauge.describe(round.pane.moire), Style { color: :cyan })
-  (message, style) = round_message(round, best)
-  frame.put(1, message_row, message, style)
-  draw_keys(edit frame, round_keys)
 }
 
 // The bottom edge is dotted, since there's no sill to land on.
@@ -159,6 +209,16 @@ fn round_message(round: Round, best: Duration?) -> (Text, Style) {
     :won => ("All the jam in {stopwatch(round.time)}! Press Enter for the next window.", good)
     :fell => ("The gnat fell out of the window. Press R to try again.", bad)
     :blind_came_down => ("The blind came down on the jam. Press R to try again.", bad)
+  }
+}
+
+fn watch_message(round: Round) -> (Text, Style) {
+  if round.is_over() {
+    ("Par is {stopwatch(round.window.par.time)}. Press R to try it yourself.", good)
+  } else if round.phase is :paused {
+    ("Paused. Press P to carry on watching.", strong)
+  } else {
+    (round.window.hint, plain)
   }
 }
 

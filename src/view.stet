@@ -12,6 +12,7 @@ table menu_command(key: Key) -> Command? {
   :up                  => :choose(-1)
   :down                => :choose(1)
   :enter or :char(' ') => :start
+  :char('v')           => :watch
   else                 => none
 }
 
@@ -26,6 +27,7 @@ table round_command(key: Key) -> Command? {
   :char('w')        => :move(:turn(:forward))
   :char('p')        => :pause
   :char('r')        => :start
+  :char('v')        => :watch
   :escape           => :leave
   else              => none
 }
@@ -82,7 +84,8 @@ fn press(edit app: App, key: Key) -> Bool {
     _ if quits(app, key) => ui.quit()
     :menu(_) => app.apply(menu_command(key) else return false)
     :round(current) if current.phase is :won and key is :enter => app.apply(:start_next)
-    :round(_) => app.apply(round_command(key) else return false)
+    :watch(_) if key is :enter => app.apply(:start)
+    :round(_) | :watch(_) => app.apply(round_command(key) else return false)
   }
 
   true

@@ -1,6 +1,7 @@
 // A Session runs the view with no terminal.
 import ./best_times { BestTimes }
 import ./grid
+import ./par
 import ./round
 import ./windows
 
@@ -31,10 +32,7 @@ fn Player.in_window(title: Str) -> Player {
   player
 }
 
-fn Player.round(self) -> round.Round {
-  :round(current) = @app.screen else panic("the menu is showing")
-  current
-}
+fn Player.round(self) -> round.Round { @app.screen.shown_round() else panic("the menu is showing") }
 
 fn Player.frame(edit self) -> tui.Frame {
   @session.render((edit provider) => with ui.View = edit provider {
@@ -461,4 +459,113 @@ test "Ctrl-Z pauses a running round as P does, and changes no other" (
   player.suspend_and_resume()
   player.wait(5)
   expect player.round() == expected
+}
+
+// Returns what's written along the bottom edge of the window, without its spaces.
+fn Player.keys_shown(edit self) -> Text {
+  @line_with("Watching").replace(" ", "").trim_prefix("╙Watching").trim_suffix("╜")
+}
+
+fn Player.lit_key(edit self) -> Text {
+  @frame().runs()[20].filter(run => run.style.reverse).map(run => run.text).join("")
+}
+
+test "V shows each key on the tick that the run presses it, below a true picture" {
+  window = windows.all[each(0, 4)]
+  var player = Player.in_window(window.title), keys = List<Text>()
+  player.press("v")
+  for tick in 0..=window.par.time / 80ms {
+    key = "{par.symbol(window.par.run[tick / 3])}"
+    if tick % 3 == 0 { keys.push(key) }
+    expect player.round().time == 80ms * tick
+    expect player.keys_shown() == keys.last_items(30).join("")
+    expect player.lit_key() == if key == "·" or tick % 3 == 2 { "" } else { key }
+    if tick % 20 == 0 { player.expect_true_picture() }
+    player.wait(1)
+  }
+
+  expect player.round().phase is :won and player.round().time == window.par.time
+}
+
+test "V starts from the beginning, on the list and at any point in a round or a run" {
+  var fresh = Player()
+  fresh.press("v")
+  fresh.wait(1)
+
+  (keys, ticks) =
+    each(("\r", 0), ("\r{right}", 15), ("\r{right}p", 1), ("\r{"a".repeat(16)}", 3), ("v", 9))
+  var player = Player()
+  player.press(keys)
+  player.wait(ticks)
+  player.let_pass(30ms)
+  player.press(each("v", "V"))
+  player.let_pass(79ms)
+  expect player.sees("Watching") and player.sees("Time 0.00 s")
+
+  player.let_pass(1ms)
+  expect player.frame().runs() == fresh.frame().runs()
+}
+
+test "R or Enter leaves a run for my own round in that window, and Esc for the list" {
+  var player = Player.in_window("Pantry")
+  before = player.frame().runs()
+  player.press("v")
+  for _ in 0..each(4, 120) { player.app.tick() }
+  key = each("r", "\r", escape)
+  player.press(key)
+  player.wait(2)
+  expect if key == escape { player.sees("ж Pantry") } else { player.frame().runs() == before }
+  expect player.app.best_times == BestTimes {}
+}
+
+test "P, Ctrl-Z and a small terminal pause a run, and only P resumes it" {
+  var player = Player()
+  player.press("v")
+  player.wait(9)
+  before = player.round()
+  match each(Interruption.pause, Interruption.suspend, Interruption.shrink) {
+    :pause => player.press("p")
+    :suspend => player.suspend_and_resume()
+    else => for size in [(77, 24), (80, 24)] {
+      player.session.resize(size)
+      player.let_pass(0s)
+    }
+  }
+
+  player.press("dawsq {up}{down}{left}{right}")
+  player.wait(5)
+  expect player.sees("Watching") and player.sees("Paused") and player.sees("Time 0.72 s")
+  expect player.round().pane == before.pane and player.round().gnat == before.gnat
+
+  player.press("p")
+  expect player.round() == before
+}
+
+test "whatever is pressed during a run, it ends in its par and sets no time" (
+  window: u8,
+  presses: Presses,
+) {
+  var player = Player()
+  player.press(down.repeat(window % windows.all.size) + "v")
+  for pressed in presses {
+    player.press(pressed.keys)
+    player.wait(1)
+  }
+
+  if not player.app.is_playing() { player.press("p") }
+  while player.app.is_playing() { player.app.tick() }
+  expect player.round().phase is :won and player.round().time == player.round().window.par.time
+  expect player.app.best_times == BestTimes {}
+}
+
+test "each screen shows the keys for watching, in 78 columns" {
+  (keys, shown) = each(
+    ("", "Enter play  V watch par  Q quit"),
+    ("\r", " V watch "),
+    ("v", "P pause  V watch again  R Enter play  Esc windows"),
+  )
+  var player = Player()
+  player.session.resize((78, 24))
+  player.press(keys)
+  expect player.sees(shown)
 }
