@@ -15,6 +15,14 @@ fn effect_of_slide(moire: Moire) -> Text {
   "D moves the bands {way} {right.hypot(up).to_fixed(0)} times as far"
 }
 
+// What the bands are like, going by whether the gauge's arrow is upright, slanted or level.
+pub type Slope = floors | ramps | pillars
+
+pub fn slope(travel: Travel) -> Slope {
+  if clear_sign(travel.right, beside: travel.up) == 0 { return :floors }
+  if clear_sign(travel.up, beside: travel.right) == 0 { :pillars } else { :ramps }
+}
+
 // Returns 0 for a part of the motion that's too small to notice beside the other.
 fn clear_sign(part: F64, beside: F64) -> Int {
   if part.abs() * 10.0 < beside.abs() { 0 } else if part < 0.0 { -1 } else { 1 }

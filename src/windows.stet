@@ -2,6 +2,7 @@
 import ./grid { Cell }
 import ./moire { Mesh, Moire }
 import ./par { Par }
+import ./street
 
 // The color of the light outside. It's always pale, so that it can't be taken for a dark band.
 pub type Pale = Int where 190 <= it <= 255
@@ -9,6 +10,8 @@ pub data Daylight { red: Pale, green: Pale, blue: Pale }
 
 pub data Window {
   title: Text,
+  // Only the street's windows have one.
+  number: street.Number? = none,
   hint: Text,
   daylight: Daylight,
   moire: Moire,
