@@ -3,15 +3,26 @@ import ./best_times { BestTimes }
 import ./menu { Menu }
 import ./metronome { Metronome }
 import ./round { Move, Round }
+import ./street
 import ./watch { Watch }
 import ./windows { Window }
 
 pub type Screen = menu(Menu) | round(Round) | watch(Watch)
 
-pub type Command = move(Move) | pause | start | start_next | watch | leave | choose(places: Int)
+pub type Command =
+  | move(Move)
+  | pause
+  | start
+  | start_next
+  | watch
+  | leave
+  | choose(places: Int)
+  | step_along_street(places: Int)
 
 pub type App {
   pub readonly screen: Screen,
+  // The one that's on the list's last line.
+  pub readonly street_window: Window,
   pub readonly best_times: BestTimes,
   pub has_unsaved_times: Bool = false,
   pub metronome: Metronome,
@@ -24,8 +35,11 @@ pub type App {
 pub fn App.new(take best_times: BestTimes) -> App {
   claim result.best_times == best_times
 
-  App { screen: :menu(Menu(windows.kitchen)), best_times, metronome: Metronome() }
+  street_window = street.window(street.first_unwon(best_times))
+  App { screen: :menu(Menu(windows.kitchen)), street_window, best_times, metronome: Metronome() }
 }
+
+pub fn App.listed_windows(self) -> List<Window> { windows.all + [@street_window] }
 
 // The round that's on the screen, whether it's the player's own or a par run.
 pub fn Screen.shown_round(self) -> read Round? {
@@ -79,12 +93,16 @@ pub fn App.apply(edit self, command: Command) {
       :watch(watch) => watch.toggle_pause()
     }
     :start => @start(:round(Round(@window())))
-    :start_next => @start(:round(Round(@window().neighbor(1))))
+    :start_next => @start(:round(Round(@window().next())))
     :watch => @start(:watch(Watch(@window())))
     :leave => @screen = :menu(Menu(@window()))
-    :choose(places) => @screen = :menu(Menu(@window().neighbor(places)))
+    :choose(places) => @screen = :menu(Menu(@listed_neighbor(places)))
+    :step_along_street(places) => if @window().number is some(number) {
+      @screen = :menu(Menu(street.window(street.neighbor(number, places))))
+    }
   }
 
+  if @window().number is not none { @street_window = @window() }
   @record_any_win()
 }
 
@@ -147,6 +165,13 @@ fn App.record_any_win(edit self) {
   if @screen is :round(round) and round.phase is :won {
     @best_times.record(round.window.title, round.time)
   }
+}
+
+// Returns the window that's this many lines further down. After the last comes the first.
+fn App.listed_neighbor(self, places: Int) -> Window {
+  listed = @listed_windows()
+  line = listed.find(@window()) else panic("the window that's showing is always on the list")
+  listed[(line + places).floor_mod(listed.size)]
 }
 
 fn App.window(self) -> Window {

@@ -468,11 +468,11 @@ test "every kind of terminal shows just the supporting cells as dark" with scena
       game.type_text("\x1b[B")
     }
 
-    // Go back to the last window, and wait there for the blind.
+    // Go back to Skylight, and wait there for the blind.
     game.type_text("\x1b[A\r\x1b[B")
     _ = tasks.sleep(14s)
     press(game, "", "The blind came down")
-    expect_picture_of(game, Pane { moire: windows.kitchen.neighbor(-1).moire, blind_rows: 2 })
+    expect_picture_of(game, Pane { moire: windows.all[6].moire, blind_rows: 2 })
   })
 }
 

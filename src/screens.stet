@@ -11,7 +11,7 @@ import ./par
 import ./picture
 import ./round { Round }
 import ./watch { Watch }
-import ./windows
+import ./windows { Window }
 
 pub const columns = grid.columns + 2
 pub const rows = grid.rows + 6
@@ -55,6 +55,7 @@ const watch_keys: [(Str, Str)] = [
 
 const menu_keys: [(Str, Str)] = [
   ("↑↓", "choose"),
+  ("←→", "street number"),
   ("Enter", "play"),
   ("V", "watch par"),
   ("Q", "quit"),
@@ -88,7 +89,7 @@ pub fn draw(app: App, palette: ColorSupport) -> Frame {
 
   var frame = Frame.new((columns, rows))
   match app.screen {
-    :menu(menu) => draw_menu(edit frame, menu, app.best_times, palette)
+    :menu(menu) => draw_menu(edit frame, menu, app, palette)
     :round(round) => draw_own_round(edit frame, round, app.best_times, palette)
     :watch(watch) => draw_watch(edit frame, watch, app.best_times, palette)
   }
@@ -100,12 +101,12 @@ pub fn draw(app: App, palette: ColorSupport) -> Frame {
   frame
 }
 
-fn draw_menu(edit frame: Frame, menu: Menu, best_times: BestTimes, palette: ColorSupport) {
+fn draw_menu(edit frame: Frame, menu: Menu, app: App, palette: ColorSupport) {
   draw_window(
     edit frame,
     picture.paint_empty(Pane { moire: menu.preview }, menu.chosen.daylight, palette),
   )
-  card = menu_card(menu, best_times)
+  card = menu_card(menu, app.listed_windows(), app.best_times)
   frame.put_frame((columns - card.columns) / 2, (frame_bottom + 2 - card.rows) / 2, card)
   frame.put(
     1,
@@ -116,11 +117,11 @@ fn draw_menu(edit frame: Frame, menu: Menu, best_times: BestTimes, palette: Colo
   draw_keys(edit frame, menu_keys)
 }
 
-fn menu_card(menu: Menu, best_times: BestTimes) -> Frame {
-  var card = Frame.new((41, windows.all.size + 5))
+fn menu_card(menu: Menu, listed: [Window], best_times: BestTimes) -> Frame {
+  var card = Frame.new((41, listed.size + 5))
   card.put(9, 1, "RIDING THE INTERFERENCE", strong)
   card.put(23, 3, "Best        Par", faint)
-  for index, window in windows.all {
+  for index, window in listed {
     (mark, style) = if window == menu.chosen { ("ж", chosen) } else { (" ", plain) }
     (row, best) = (4 + index, best_times.by_window.get(window.title))
     card.put(2, row, "{mark} {window.title}", style)

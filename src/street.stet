@@ -3,6 +3,7 @@
 //
 // Times are saved by number, so any change to what's drawn, or in what order, makes them wrong.
 import random { Rng }
+import ./best_times { BestTimes }
 import ./gauge { Slope }
 import ./grid { Cell }
 import ./moire { Mesh, Moire }
@@ -25,7 +26,21 @@ const min_par = 6s
 const max_par = 20s
 const max_time_between_drops = 5s
 
-pub fn title(number: Number) -> Text { "No. {number}" }
+fn title(number: Number) -> Text { "No. {number}" }
+
+// Returns the lowest number with no best time, or 1 if they all have one.
+pub fn first_unwon(best_times: BestTimes) -> Number {
+  for number in 1..=last_number {
+    if not best_times.by_window.has(title(number)) { return number }
+  }
+
+  1
+}
+
+// After the last number comes the first.
+pub fn neighbor(number: Number, places: Int) -> Number {
+  (number - 1 + places).floor_mod(last_number) + 1
+}
 
 pub fn window(number: Number) -> Window uses nothing {
   claim result.number == number

@@ -11,6 +11,8 @@ const drift_period = 200ms
 table menu_command(key: Key) -> Command? {
   :up                  => :choose(-1)
   :down                => :choose(1)
+  :left                => :step_along_street(-1)
+  :right               => :step_along_street(1)
   :enter or :char(' ') => :start
   :char('v')           => :watch
   else                 => none

@@ -3,6 +3,7 @@ import ./best_times { BestTimes }
 import ./grid
 import ./par
 import ./round
+import ./street
 import ./windows
 
 const up = "\x1b[A"
@@ -266,10 +267,12 @@ test "each window can be chosen, and its whole hint fits" {
   expect player.sees("ж {windows.all[index].title}")
 }
 
-test "above the first window is the last" {
+test "above the first window is the street's line, and above that the last of the house" {
   var player = Player()
-  player.press(up)
-  expect player.sees("ж Skylight")
+  for (key, title) in [(up, "No. 1"), (up, "Skylight"), (down, "No. 1"), (down, "Kitchen")] {
+    player.press(key)
+    expect player.sees("ж {title} ")
+  }
 }
 
 test "Q quits from the menu, but not from a round" {
@@ -340,7 +343,7 @@ test "a round and the list show the par beside the best time, in 78 columns" {
   player.session.resize((78, 24))
   expect player.sees("Skylight        12.72 s    12.64 s")
 
-  player.press(up + "\r")
+  player.press(up + up + "\r")
   expect player.sees("Jam 0/10  Time 0.00 s   Blind in 14 s  Best 12.72 s  Par 12.64 s")
 }
 
@@ -560,7 +563,7 @@ test "whatever is pressed during a run, it ends in its par and sets no time" (
 
 test "each screen shows the keys for watching, in 78 columns" {
   (keys, shown) = each(
-    ("", "Enter play  V watch par  Q quit"),
+    ("", "←→ street number  Enter play  V watch par  Q quit"),
     ("\r", " V watch "),
     ("v", "P pause  V watch again  R Enter play  Esc windows"),
   )
@@ -568,4 +571,68 @@ test "each screen shows the keys for watching, in 78 columns" {
   player.session.resize((78, 24))
   player.press(keys)
   expect player.sees(shown)
+}
+
+test "the street's line starts at the lowest number with no best time" {
+  var player = Player([("Kitchen", 12s), ("No. 1", 9s), ("No. 2", 9s), ("No. 4", 9s)])
+  expect player.sees("  No. 3 ") and player.sees("ж Kitchen         12.00 s")
+}
+
+test "it starts at No. 1 once every number has a best time" {
+  (won, title) = each((998, "No. 999 "), (999, "No. 1 "))
+  var player = Player(List.filled_by(won, index => ("No. {index + 1}", 9s)))
+  expect player.sees(title)
+}
+
+test "the arrows step along the street and wrap around, but only on its line" {
+  var player = Player()
+  player.wait(5)
+  before = player.frame().runs()
+  player.press(each(left, right))
+  expect player.frame().runs() == before
+
+  player.press(up)
+  for (key, number) in [(left, 999), (left, 998), (right, 999), (right, 1), (right, 2)] {
+    player.press(key)
+    expect player.sees("ж No. {number} ")
+  }
+
+  player.press(down + "\r")
+  player.press(escape)
+  expect player.sees("ж Kitchen") and player.sees("  No. 2 ")
+}
+
+// Wins the round that's waiting, without drawing each frame.
+fn Player.copy_par_run(edit self) {
+  for beat in @round().window.par.run {
+    if beat is some(move) { @app.apply(:move(move)) }
+    for _ in 0..3 { @app.tick() }
+  }
+
+  expect @sees("All the jam")
+}
+
+test "Enter after a win goes from Skylight to No. 1, on by number, and from No. 999 to Kitchen" {
+  (keys, next, on_street) = each(
+    (up + right + right + up, "No. 1", "No. 1"),
+    (up + right, "No. 3", "No. 3"),
+    (up + left, "Kitchen", "No. 999"),
+  )
+  var player = Player()
+  player.press(keys + "\r")
+  player.copy_par_run()
+  player.press("\r")
+  expect player.round().window.title == next and player.sees("Time 0.00 s")
+
+  player.press(escape)
+  expect player.sees("ж {next} ") and player.sees("{on_street} ")
+}
+
+test "a street window shows its hint, and a true picture" {
+  var player = Player()
+  player.session.resize((78, 24))
+  steps = each(0..3)
+  player.press(up + right.repeat(steps) + "\r")
+  expect player.sees(street.window(steps + 1).hint)
+  player.expect_true_picture()
 }

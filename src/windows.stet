@@ -153,8 +153,12 @@ const skylight = Window {
 // From the easiest to the hardest.
 pub const all: List<Window> = [kitchen, pantry, nursery, landing, bathroom, attic, skylight]
 
-// Returns the window that's this many places further on. After the last comes the first.
-pub fn Window.neighbor(self, places: Int) -> Window {
-  index = all.find(self) else panic("every window is in the list")
-  all[(index + places).floor_mod(all.size)]
+// The street comes after the house, and after the street it all starts again.
+pub fn Window.next(self) -> Window {
+  if @number is some(number) {
+    return street.window(street.Number.of(number + 1) else return kitchen)
+  }
+
+  index = all.find(self) else panic("a window with no number is in the house")
+  if index + 1 < all.size { all[index + 1] } else { street.window(1) }
 }
