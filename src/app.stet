@@ -1,6 +1,6 @@
 // The state of the whole game, and what the player can do to it. It knows nothing of the terminal.
 import ./best_times { BestTimes }
-import ./menu { Menu }
+import ./menu { Digit, Menu }
 import ./metronome { Metronome }
 import ./round { Move, Round }
 import ./street
@@ -18,6 +18,8 @@ pub type Command =
   | leave
   | choose(places: Int)
   | step_along_street(places: Int)
+  | type_digit(Digit)
+  | end_number
 
 pub type App {
   pub readonly screen: Screen,
@@ -100,6 +102,8 @@ pub fn App.apply(edit self, command: Command) {
     :step_along_street(places) => if @window().number is some(number) {
       @screen = :menu(Menu(street.window(street.neighbor(number, places))))
     }
+    :type_digit(digit) => if edit @screen is :menu(menu) { menu.type_digit(digit) }
+    :end_number => if edit @screen is :menu(menu) { menu.end_number() }
   }
 
   if @window().number is not none { @street_window = @window() }

@@ -55,7 +55,7 @@ const watch_keys: [(Str, Str)] = [
 
 const menu_keys: [(Str, Str)] = [
   ("↑↓", "choose"),
-  ("←→", "street number"),
+  ("←→ 0-9", "street number"),
   ("Enter", "play"),
   ("V", "watch par"),
   ("Q", "quit"),

@@ -3,6 +3,7 @@ import colors { ColorSupport }
 import extra/term_ui as ui
 import extra/tui { Key }
 import ./app { App, Command }
+import ./menu { Digit }
 import ./screens
 
 // The bands behind the menu move by a notch this often.
@@ -15,7 +16,12 @@ table menu_command(key: Key) -> Command? {
   :right               => :step_along_street(1)
   :enter or :char(' ') => :start
   :char('v')           => :watch
-  else                 => none
+  else                 => digit_of(key).map(digit => Command.type_digit(digit))
+}
+
+fn digit_of(key: Key) -> Digit? {
+  :char(character) = key else return none
+  Digit.of(try character.to_digit(10))
 }
 
 table round_command(key: Key) -> Command? {
@@ -48,6 +54,10 @@ pub fn show(edit app: App, palette: ColorSupport) -> Bool {
   // These keys are passed on. It's the event loop that quits at Ctrl-C and suspends at Ctrl-Z.
   var is_leaving = false
   ui.intercept_keys(event => {
+    if event is :key(key, mods) and (mods is not :plain or digit_of(key) is none) {
+      app.apply(:end_number)
+    }
+
     if event is :key(:char('z'), :ctrl) { pause(edit app) }
     is_leaving = event is :key(:char('c' | 'z'), :ctrl)
       or (event is :key(key, :plain) and quits(app, ignoring_case(key)))

@@ -563,7 +563,7 @@ test "whatever is pressed during a run, it ends in its par and sets no time" (
 
 test "each screen shows the keys for watching, in 78 columns" {
   (keys, shown) = each(
-    ("", "←→ street number  Enter play  V watch par  Q quit"),
+    ("", "←→ 0-9 street number  Enter play  V watch par  Q quit"),
     ("\r", " V watch "),
     ("v", "P pause  V watch again  R Enter play  Esc windows"),
   )
@@ -600,6 +600,90 @@ test "the arrows step along the street and wrap around, but only on its line" {
   player.press(down + "\r")
   player.press(escape)
   expect player.sees("ж Kitchen") and player.sees("  No. 2 ")
+}
+
+test "digits choose a street window" {
+  var player = Player()
+  for (keys, number) in [
+    ("4", 4),
+    ("17", 417),
+    ("2", 2),
+    ("0", 20),
+    (right, 21),
+    ("0", 21),
+    ("5", 5),
+    ("000", 500),
+    ("01", 1),
+    (left, 999),
+    (right, 1),
+  ] {
+    player.press(keys)
+    player.wait(3)
+    expect player.sees("ж No. {number} ")
+  }
+}
+
+test "a digit goes to the street's line from any other, unless it's a 0" {
+  line = each(0..windows.all.size)
+  var player = Player()
+  player.press(down.repeat(line) + "0")
+  expect player.sees("ж {windows.all[line].title}")
+
+  player.press("7")
+  expect player.sees("ж No. 7 ")
+}
+
+test "any other key ends a number, even one that does nothing else" {
+  var player = Player()
+  for keys in [
+    "4",
+    each("x", "\t", "\x7f", "\x01", "\x1b5", up + down, "\r{escape}", "v{escape}"),
+    "2",
+  ] {
+    player.press(keys)
+  }
+
+  expect player.sees("ж No. 2 ")
+}
+
+test "digits do nothing in a round or a run" {
+  var player = Player()
+  player.press(each("\r", "v"))
+  before = player.frame().runs()
+  player.press("417")
+  expect player.frame().runs() == before
+
+  player.press(escape)
+  expect player.sees("ж Kitchen") and player.sees("  No. 1 ")
+}
+
+test "a street window's countdown adds its highest drop's rows to the blind's wait" {
+  var player = Player()
+  player.press("143\r")
+  expect player.round().jam.map(drop => Int(drop.row)).min() == 2
+  expect player.sees("Par 8.40 s") and player.sees("Blind in 20 s")
+}
+
+test "a number gives the same window and run, however it's reached" {
+  var direct = Player(), roundabout = Player([("No. 1", 9s)])
+  direct.press("417\r")
+  for keys in ["9\r", up + up + "\r"] {
+    roundabout.press(keys)
+    roundabout.copy_par_run()
+    roundabout.press(escape)
+  }
+
+  expect roundabout.sees("ж Attic")
+  roundabout.press("416{right}\r")
+  expect direct.sees("No. 417") and direct.frame().runs() == roundabout.frame().runs()
+
+  direct.press("v")
+  roundabout.press("v")
+  while direct.app.is_playing() {
+    direct.wait(1)
+    roundabout.wait(1)
+    expect direct.frame().runs() == roundabout.frame().runs()
+  }
 }
 
 // Wins the round that's waiting, without drawing each frame.
