@@ -10,6 +10,7 @@ import ./grid
 import ./pane { Pane }
 import ./round { Move }
 import ./search
+import ./street
 import ./windows
 
 const saved_file = "/home/player/.local/state/interference/best-times.json"
@@ -139,6 +140,75 @@ test "watching Kitchen ends in its par whatever I tap, and leaves my best time" 
     press(game, "\x1b", "Kitchen         {best.pad_start(7)}    10.56 s")
     game.type_text("q")
     expect game.wait_for_exit(5s) == 0 and read_file(saved_file) == saved
+  })
+}
+
+// The first key starts the clock, and the others come halfway between two ticks.
+fn type_par_run(game: HostProcess, window: windows.Window) {
+  began = Clock.monotonic()
+  for index, beat in window.par.run {
+    if beat is some(move) { game.type_text(key_for(move)) }
+    _ = tasks.sleep(280ms + 240ms * index - (Clock.monotonic() - began))
+  }
+}
+
+test "copying the run that I watched wins in exactly its par, and earns a star" with scenarios {
+  on_machine(() => {
+    (game, other) = (start_game(), start_game())
+    press(other, "999", "No. 999               -    11.20 s")
+    press(game, "999v", "Watching")
+    _ = tasks.sleep(12s)
+    press(game, "", "Par is 11.20 s. Press R to try it yourself.")
+    expect read_file(saved_file) is none
+
+    press(game, "r", "Jam 0/5")
+    _ = tasks.sleep(1s)
+    expect screen_of(game).text().contains("Time 0.00 s")
+
+    type_par_run(game, street.window(999))
+    press(game, "", "All the jam in 11.20 s, your best time!")
+    expect read_file(saved_file) == `{"milliseconds":{"No. 999":11200}}`
+
+    press(game, "\r", "Kitchen")
+    press(game, "\x1b", "No. 999         11.20 s ★  11.20 s")
+    press(other, "", "No. 999         11.20 s ★  11.20 s")
+  })
+}
+
+test "typing each par run wins the house, and goes on to the street" with scenarios {
+  set_time_limit(120s)
+  on_machine(() => {
+    game = start_game()
+    for window in windows.all + [street.window(1)] {
+      press(game, "\r", window.hint)
+      type_par_run(game, window)
+      press(game, "", "All the jam in {window.par.time.float_seconds().to_fixed(2)} s")
+    }
+
+    press(game, "\x1b", "choose")
+    expect screen_of(game).text().count("★") == 8
+    press(start_game(), "", "No. 2 ")
+  })
+}
+
+test "a run comes back paused after Ctrl-Z, and then ends in exactly its par" with scenarios {
+  on_machine(() => {
+    game = start_game()
+    game.type_text("12v")
+    _ = tasks.sleep(2040ms)
+    game.type_text("\x1a")
+    _ = tasks.sleep(5s)
+    paused = screen_of(game)
+    expect ["No. 12", "Watching", "Paused", "Time 2.00 s"].all(text => paused.text().contains(text))
+
+    game.type_text("d")
+    _ = tasks.sleep(1s)
+    expect screen_of(game).runs() == paused.runs()
+
+    game.type_text("p")
+    _ = tasks.sleep(8s)
+    press(game, "", "Par is 10.48 s.")
+    expect screen_of(game).text().contains("Time 10.48 s") and read_file(saved_file) is none
   })
 }
 
