@@ -60,21 +60,25 @@ pub fn App.apply(edit self, command: Command) {
   claim @keeps_fair_times(old @best_times)
 
   // A round gets just the move that was asked for, and no time passes.
-  claim if command is not :watch {
-    Round.play.calls.size == if old @screen is :round(_) and command is :move(_) { 1 } else { 0 }
+  claim if command is :move(_) | :pause {
+    Round.play.calls.size == (if old @screen is :round(_) and command is :move(_) { 1 } else { 0 })
+      and Round.tick never called
   }
 
-  claim before Round.play(_, move) { command == :move(move) or command is :watch }
-  claim Round.tick never called
+  claim before Round.play(_, move) { command is not :move(_) or command == :move(move) }
+
+  // Other commands may play rounds of their own, to draw a street window. But the player's round is
+  // left as it was, or else starts afresh.
+  claim if command is not :move(_) | :pause and @screen is :round(own) {
+    @screen == old @screen or own.is_fresh()
+  }
 
   // Watching never sets or changes a best time, and the player's moves do nothing to the run.
   claim if old @screen is :watch(_) or command is :watch { @best_times == old @best_times }
   claim if old @screen is :watch(_) and command is :move(_) { @screen == old @screen }
 
   // A par run's round never becomes the player's. Theirs starts afresh.
-  claim if old @screen is :watch(_) and @screen is :round(own) {
-    own.time == 0s and own.phase is :paused and own.jam == own.window.jam
-  }
+  claim if old @screen is :watch(_) and @screen is :round(own) { own.is_fresh() }
 
   // A move or a pause carries on with the same round, at the same time.
   claim if old @screen is :round(before) and command is :move(_) | :pause {

@@ -44,6 +44,15 @@ spec fn is_in_reach_of_ride(drop: Cell, from: Cell, to: Cell) -> Bool {
   is_in_reach(drop, Cell(column, row))
 }
 
+// Whether it's waiting for its first move, with everything where the window puts it.
+pub spec fn Round.is_fresh(self) -> Bool {
+  @time == 0s
+    and @phase is :paused
+    and @jam == @window.jam
+    and @gnat == Gnat { cell: @window.start }
+    and @pane == Pane { moire: @window.moire }
+}
+
 pub fn Round.new(window: Window) -> Round {
   claim result.jam == window.jam and result.pane.moire == window.moire
   claim result.window == window and result.gnat == Gnat { cell: window.start }
