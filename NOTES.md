@@ -1,7 +1,9 @@
 # Notes
 
 ## Open questions
-None.
+- Should a win count after I've taken over from the par run? The ticket for T doesn't say. For now it
+  sets no best time and earns no star. Otherwise T just before the last drop would get the par by
+  watching, against rule 11, and rule 5 would keep that time for good.
 
 ## What must always hold
 1. The bands that I see come from the spacing, offset and angle of the two meshes, and nothing else.
@@ -18,6 +20,8 @@ None.
    before.
 10. If I press a par run's keys on the same ticks, I win in exactly its par.
 11. Watching never sets or changes a best time.
+12. Taking over from a par run moves nothing, collects nothing and takes no time.
+13. Going back always gives me the moment at which I took over, whatever I've done since.
 
 ## Other rules
 - A mesh is one set of parallel threads.
@@ -60,6 +64,14 @@ None.
 - Enter after a win goes from Skylight to No. 1, on by number, and from No. 999 to Kitchen.
 - V gives up any round in progress. While I watch, my own moves do nothing, and only P resumes after a
   pause. Ctrl-Z and a terminal that's too small pause it, as they do a round.
+- T takes over a par run that's going or paused. The keys that it has shown have taken effect, and it
+  presses no more. The gnat keeps its heading and the rest of its hop. T does nothing once the run has
+  ended, or in a round that I started from the beginning.
+- A round that I took over is practice. It follows the usual rules, but its win says "as practice", and
+  sets no best time. It says "Your turn" until I move or press P, and again each time that I go back.
+- T goes back at any point in practice, even after a win. The moment includes the part of a tick that
+  had been played. R, V, Esc and Enter after a win all forget it.
+- T is shown on screen just where it takes over or goes back.
 - The game is drawn in color even under NO_COLOR, since light and dark are its rules.
 - If the file of best times can't be read at the start, the game names it once, gives the reason,
   leaves it alone and exits with 1.
