@@ -2,12 +2,13 @@
 import ./best_times { BestTimes }
 import ./menu { Digit, Menu }
 import ./metronome { Metronome }
+import ./practice { Practice }
 import ./round { Move, Round }
 import ./street
 import ./watch { Watch }
 import ./windows { Window }
 
-pub type Screen = menu(Menu) | round(Round) | watch(Watch)
+pub type Screen = menu(Menu) | round(Round) | watch(Watch) | practice(Practice)
 
 pub type Command =
   | move(Move)
@@ -15,6 +16,7 @@ pub type Command =
   | start
   | start_next
   | watch
+  | take_over
   | leave
   | choose(places: Int)
   | step_along_street(places: Int)
@@ -43,12 +45,13 @@ pub fn App.new(take best_times: BestTimes) -> App {
 
 pub fn App.listed_windows(self) -> List<Window> { windows.all + [@street_window] }
 
-// The round that's on the screen, whether it's the player's own or a par run.
+// The round that's on the screen, whether it's the player's own, a par run or practice.
 pub fn Screen.shown_round(self) -> read Round? {
   match self {
     :menu(_) => none
     :round(round) => round
     :watch(watch) => watch.round
+    :practice(practice) => practice.round
   }
 }
 
@@ -92,15 +95,21 @@ pub fn App.apply(edit self, command: Command) {
   }
 
   match command {
-    :move(move) => if edit @screen is :round(round) { round.play(move) }
+    :move(move) => match edit @screen {
+      :menu(_) | :watch(_) => {}
+      :round(round) => round.play(move)
+      :practice(practice) => practice.play(move)
+    }
     :pause => match edit @screen {
       :menu(_) => {}
       :round(round) => round.toggle_pause()
       :watch(watch) => watch.toggle_pause()
+      :practice(practice) => practice.toggle_pause()
     }
     :start => @start(:round(Round(@window())))
     :start_next => @start(:round(Round(@window().next())))
     :watch => @start(:watch(Watch(@window())))
+    :take_over => @take_over()
     :leave => @screen = :menu(Menu(@window()))
     :choose(places) => @screen = :menu(Menu(@listed_neighbor(places)))
     :step_along_street(places) => if @window().number is some(number) {
@@ -137,6 +146,7 @@ pub fn App.tick(edit self) {
     :menu(menu) => menu.tick()
     :round(round) => round.tick()
     :watch(watch) => watch.tick()
+    :practice(practice) => practice.tick()
   }
 
   @record_any_win()
@@ -169,6 +179,12 @@ fn App.start(edit self, take screen: Screen) {
   @metronome.reset()
 }
 
+fn App.take_over(edit self) {
+  if @screen is :watch(watch) and not watch.round.is_over() {
+    @screen = :practice(Practice(watch.round))
+  }
+}
+
 fn App.record_any_win(edit self) {
   if @screen is :round(round) and round.phase is :won {
     @best_times.record(round.window.title, round.time)
@@ -187,5 +203,6 @@ fn App.window(self) -> Window {
     :menu(menu) => menu.chosen
     :round(round) => round.window
     :watch(watch) => watch.round.window
+    :practice(practice) => practice.round.window
   }
 }

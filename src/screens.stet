@@ -9,6 +9,7 @@ import ./menu { Menu }
 import ./pane { Pane }
 import ./par
 import ./picture
+import ./practice { Practice }
 import ./round { Round }
 import ./watch { Watch }
 import ./windows { Window }
@@ -53,6 +54,8 @@ const watch_keys: [(Str, Str)] = [
   ("Esc", "windows"),
 ]
 
+const take_over_key: [(Str, Str)] = [("T", "take over")]
+
 const menu_keys: [(Str, Str)] = [
   ("↑↓", "choose"),
   ("←→ 0-9", "street number"),
@@ -75,6 +78,7 @@ pub fn draw(app: App, palette: ColorSupport) -> Frame {
   claim before picture.paint(painted, _) {
     (app.screen is :round(round) and painted == round)
       or (app.screen is :watch(watch) and painted == watch.round)
+      or (app.screen is :practice(practice) and painted == practice.round)
   }
 
   claim Frame.put_frame called
@@ -92,6 +96,7 @@ pub fn draw(app: App, palette: ColorSupport) -> Frame {
     :menu(menu) => draw_menu(edit frame, menu, app, palette)
     :round(round) => draw_own_round(edit frame, round, app.best_times, palette)
     :watch(watch) => draw_watch(edit frame, watch, app.best_times, palette)
+    :practice(practice) => draw_practice(edit frame, practice, app.best_times, palette)
   }
 
   if app.has_unsaved_times {
@@ -138,6 +143,23 @@ fn draw_own_round(edit frame: Frame, round: Round, best_times: BestTimes, palett
   draw_round(edit frame, round, best, palette)
   (message, style) = round_message(round, best)
   frame.put(1, message_row, message, style)
+  draw_round_keys(edit frame)
+}
+
+fn draw_practice(
+  edit frame: Frame,
+  practice: Practice,
+  best_times: BestTimes,
+  palette: ColorSupport,
+) {
+  best = best_times.by_window.get(practice.round.window.title)
+  draw_round(edit frame, practice.round, best, palette)
+  (message, style) = practice_message(practice, best)
+  frame.put(1, message_row, message, style)
+  draw_round_keys(edit frame)
+}
+
+fn draw_round_keys(edit frame: Frame) {
   draw_keys(edit frame, round_keys)
 
   // The row of keys is full, so this one goes just below the par.
@@ -150,7 +172,7 @@ fn draw_watch(edit frame: Frame, watch: Watch, best_times: BestTimes, palette: C
   draw_run(edit frame, watch)
   (message, style) = watch_message(watch.round)
   frame.put(1, message_row, message, style)
-  draw_keys(edit frame, watch_keys)
+  draw_keys(edit frame, if watch.round.is_over() { watch_keys } else { take_over_key + watch_keys })
 }
 
 // Writes the latest beats along the bottom edge. A key lights up as it's pressed, and goes out
@@ -210,6 +232,17 @@ fn round_message(round: Round, best: Duration?) -> (Text, Style) {
     :won => ("All the jam in {stopwatch(round.time)}! Press Enter for the next window.", good)
     :fell => ("The gnat fell out of the window. Press R to try again.", bad)
     :blind_came_down => ("The blind came down on the jam. Press R to try again.", bad)
+  }
+}
+
+fn practice_message(practice: Practice, best: Duration?) -> (Text, Style) {
+  round = practice.round
+  if practice.is_waiting {
+    ("Your turn. Any move carries on.", strong)
+  } else if round.phase is :won {
+    ("All the jam in {stopwatch(round.time)}, as practice. Press Enter for the next window.", good)
+  } else {
+    round_message(round, best)
   }
 }
 

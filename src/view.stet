@@ -36,6 +36,7 @@ table round_command(key: Key) -> Command? {
   :char('p')        => :pause
   :char('r')        => :start
   :char('v')        => :watch
+  :char('t')        => :take_over
   :escape           => :leave
   else              => none
 }
@@ -95,9 +96,9 @@ fn press(edit app: App, key: Key) -> Bool {
   match app.screen {
     _ if quits(app, key) => ui.quit()
     :menu(_) => app.apply(menu_command(key) else return false)
-    :round(current) if current.phase is :won and key is :enter => app.apply(:start_next)
     :watch(_) if key is :enter => app.apply(:start)
-    :round(_) | :watch(_) => app.apply(round_command(key) else return false)
+    _ if key is :enter and app.screen.shown_round()?.phase is some(:won) => app.apply(:start_next)
+    :round(_) | :watch(_) | :practice(_) => app.apply(round_command(key) else return false)
   }
 
   true

@@ -720,3 +720,129 @@ test "a street window shows its hint, and a true picture" {
   expect player.sees(street.window(steps + 1).hint)
   player.expect_true_picture()
 }
+
+const your_turn = "Your turn. Any move carries on."
+
+// The keys choose a window on the list.
+fn Player.watching(keys: Str, time: Duration) -> Player {
+  var player = Player()
+  player.press(keys + "v")
+  player.play_until(time)
+  player
+}
+
+// Only the last frame is drawn.
+fn Player.play_until(edit self, time: Duration) {
+  while @app.is_playing() and @round().time < time { @app.tick() }
+  _ = @frame()
+  expect @round().time == time
+}
+
+fn Player.expect_to_see(edit self, texts: [Str]) {
+  screen = @frame().text()
+  for text in texts { expect screen.contains(text) }
+}
+
+test "T hands me the window as it stands, and the run presses no more" {
+  var player = Player.watching("", 2s)
+  watched = player.frame().runs()
+  player.press(each("t", "T", "pt"))
+  handed = player.frame().runs()
+  expect handed[2..20] == watched[2..20] and not player.sees("Watching")
+  player.expect_gnat_at(33, 7)
+  player.expect_to_see(["Jam 1/4", "Time 2.00 s", "Slide 0.42 mm", your_turn])
+  player.expect_to_see(["╙{"· ".repeat(38)}╜", "←→ walk", "R retry  Esc windows", " V watch "])
+  player.expect_true_picture()
+
+  player.let_pass(5s)
+  expect player.frame().runs() == handed
+
+  player.press("p")
+  player.wait(5)
+  player.expect_gnat_at(38, 7)
+  player.expect_to_see(["Time 2.40 s", "Slide 0.42 mm", windows.kitchen.hint])
+}
+
+test "a gnat that I take over in the middle of a hop finishes it" {
+  var player = Player.watching(down.repeat(4), 80ms)
+  player.press("t")
+  player.expect_gnat_at(9, 13)
+
+  player.press("p")
+  player.wait(25)
+  player.expect_gnat_at(9, 11)
+  expect player.round().gnat.is_standing(player.round().pane)
+  player.expect_to_see(["Time 2.08 s", "Jam 0/8"])
+}
+
+test "taking over at the very start keeps the run's first key" {
+  var player = Player.watching("", 0s)
+  player.press("t")
+  player.expect_to_see(["Time 0.00 s", your_turn])
+  expect player.round().gnat.heading is :right
+}
+
+test "any move or P starts the clock after T, and a later pause is an ordinary one" {
+  var player = Player.watching("", 2s)
+  player.press("t")
+  player.suspend_and_resume()
+  player.press("\rx4")
+  expect player.sees(your_turn)
+
+  player.press(each(left, right, up, down, " ", "a", "d", "w", "s", "p"))
+  expect player.app.is_playing() and not player.sees(your_turn)
+
+  if each(true, false) { player.press("p") } else { player.suspend_and_resume() }
+  player.wait(2)
+  player.expect_to_see(["Paused. Any move carries on.", "Time 2.00 s"])
+}
+
+test "T does nothing in a round that I started from the beginning" {
+  var player = Player.in_kitchen()
+  player.press(each("", right, right + "p", "a".repeat(16), "vtr", "v\r"))
+  player.wait(3)
+  before = (player.round(), player.frame().runs())
+  player.press("t")
+  expect (player.round(), player.frame().runs()) == before
+}
+
+test "T does nothing once the run has ended, and on the list it only ends a number" {
+  var player = Player.watching("12", 10480ms)
+  before = player.frame().runs()
+  player.press("t")
+  expect player.frame().runs() == before
+  expect player.sees("Par is 10.48 s. Press R to try it yourself.")
+
+  for key in [escape, "4", "t", "1"] { player.press(key) }
+  expect player.sees("ж No. 1 ")
+}
+
+test "T is shown while a run is going or paused, and not once it has ended" {
+  var player = Player.watching("", 10480ms)
+  player.session.resize((78, 24))
+  for _ in 0..2 {
+    expect player.sees("T take over  P pause  V watch again  R Enter play  Esc windows")
+    player.press("p")
+  }
+
+  player.wait(1)
+  expect player.sees("Par is") and not player.sees("take over")
+}
+
+test "a win after T is only practice, whatever my best time, and Enter goes on" {
+  saved: List<(Text, Duration)> = each([], [("Kitchen", 30s)], [("Kitchen", 10560ms)])
+  var player = Player(saved)
+  player.session.resize((78, 24))
+  player.press("v")
+  player.play_until(10480ms)
+  player.press("tp")
+  player.wait(1)
+
+  // The run's own last key is a slide.
+  player.press("a")
+  expect player.sees("All the jam in 10.56 s, as practice. Press Enter for the next window.")
+
+  player.press("\r")
+  player.expect_to_see(["Pantry", "Time 0.00 s"])
+  expect player.app.best_times == BestTimes { by_window: Map.of_pairs(saved) }
+}
