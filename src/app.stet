@@ -179,9 +179,13 @@ fn App.start(edit self, take screen: Screen) {
   @metronome.reset()
 }
 
+// In practice, this takes over again at the same moment.
 fn App.take_over(edit self) {
   if @screen is :watch(watch) and not watch.round.is_over() {
-    @screen = :practice(Practice(watch.round))
+    @screen = :practice(Practice(watch.round, @metronome))
+  } else if edit @screen is :practice(practice) {
+    practice.go_back()
+    @metronome.rewind_to(practice.handover.metronome)
   }
 }
 

@@ -39,6 +39,8 @@ pub fn Metronome.advance(edit self, now: Duration, was_playing: Bool) -> Bool {
 
 pub fn Metronome.reset(edit self) { @since_tick = 0s }
 
+pub fn Metronome.rewind_to(edit self, earlier: Metronome) { @since_tick = earlier.since_tick }
+
 pub fn Metronome.until_tick(self) -> Duration { tick_length - @since_tick }
 
 test "a tick that's a little late keeps the beat, and a long wait brings only one" {

@@ -1,19 +1,29 @@
 // A round that the player has taken over from a par run. Part of it isn't their own play, so it
 // sets no best time.
+import ./metronome { Metronome }
 import ./round { Move, Round }
+
+// The moment of taking over. The metronome has the part of a tick that had been played.
+pub data Handover { round: Round, metronome: Metronome }
 
 pub type Practice {
   pub readonly round: Round,
+  pub readonly handover: Handover,
   // Whether the player has yet to start the clock.
   pub readonly is_waiting: Bool = true,
 }
 
-pub fn Practice.new(take round: Round) -> Practice {
-  require not round.is_over()
+pub fn Practice.new(watched: Round, metronome: Metronome) -> Practice {
+  require not watched.is_over()
 
-  var practice = Practice { round }
-  if practice.round.phase is :playing { practice.round.toggle_pause() }
-  practice
+  var round = watched
+  if round.phase is :playing { round.toggle_pause() }
+  Practice { round, handover: Handover { round, metronome } }
+}
+
+pub fn Practice.go_back(edit self) {
+  @round = @handover.round
+  @is_waiting = true
 }
 
 pub fn Practice.play(edit self, move: Move) {

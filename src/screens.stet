@@ -157,14 +157,19 @@ fn draw_practice(
   (message, style) = practice_message(practice, best)
   frame.put(1, message_row, message, style)
   draw_round_keys(edit frame)
+  draw_key_on_frame(edit frame, 2, "T", "go back")
 }
 
 fn draw_round_keys(edit frame: Frame) {
   draw_keys(edit frame, round_keys)
 
   // The row of keys is full, so this one goes just below the par.
-  frame.put(66, frame_top, " V", strong)
-  frame.put(68, frame_top, " watch ", faint)
+  draw_key_on_frame(edit frame, 66, "V", "watch")
+}
+
+fn draw_key_on_frame(edit frame: Frame, column: Int, key: Str, meaning: Str) {
+  frame.put(column, frame_top, " {key}", strong)
+  frame.put(column + 1 + key.char_count(), frame_top, " {meaning} ", faint)
 }
 
 fn draw_watch(edit frame: Frame, watch: Watch, best_times: BestTimes, palette: ColorSupport) {

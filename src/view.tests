@@ -846,3 +846,141 @@ test "a win after T is only practice, whatever my best time, and Enter goes on" 
   player.expect_to_see(["Pantry", "Time 0.00 s"])
   expect player.app.best_times == BestTimes { by_window: Map.of_pairs(saved) }
 }
+
+test "T again goes back to the moment at which I took over" {
+  var player = Player.watching("", 2s)
+  player.press("pt")
+  handed = player.frame().runs()
+  player.press(down + "d")
+  player.play_until(4s)
+  player.expect_gnat_at(33, 7)
+  expect player.sees("Slide 0.49 mm")
+
+  player.press(each("t", "T"))
+  player.wait(3)
+  expect player.frame().runs() == handed
+
+  player.press("p")
+  player.wait(5)
+  player.expect_gnat_at(38, 7)
+}
+
+test "going back after a fall puts the jam back, as often as I like" {
+  var player = Player.watching("2", 4s)
+  for _ in 0..3 {
+    player.press("t")
+    player.expect_gnat_at(32, 2)
+    player.expect_to_see(["Jam 2/9", "Time 4.00 s", your_turn])
+    expect player.frame().text().count("●") == 7
+
+    player.press("p")
+    player.play_until(5520ms)
+    player.expect_to_see(["Jam 3/9", "The gnat fell"])
+  }
+}
+
+test "going back after the blind raises it again" {
+  var player = Player.watching(down.repeat(6), 4s)
+  player.press("t")
+  player.expect_to_see(["Jam 3/10", "Blind in 10 s"])
+
+  player.press(down)
+  player.play_until(14s)
+  player.expect_to_see(["The blind came down", "▼"])
+
+  player.press("t")
+  player.expect_to_see(["Time 4.00 s", "Blind in 10 s"])
+  expect player.round().pane.blind_rows == 0 and not player.sees("▼")
+}
+
+test "T goes back after a win too" {
+  var player = Player.watching("", 10480ms)
+  player.press("t")
+  handed = player.frame().runs()
+  player.press("a")
+  expect player.sees("All the jam")
+
+  player.press("t")
+  expect player.frame().runs() == handed
+}
+
+test "R forgets the moment, and a later T takes a new one" {
+  var player = Player.watching("", 2s)
+  player.press("tr")
+  player.expect_to_see(["Time 0.00 s", "Jam 0/4"])
+  fresh = player.frame().runs()
+  player.press("t")
+  expect player.frame().runs() == fresh
+
+  player.press("v")
+  player.play_until(4s)
+  player.press("t")
+  player.expect_gnat_at(40, 4)
+  expect player.sees("Jam 2/4")
+
+  player.press("p")
+  player.wait(13)
+  player.press("t")
+  player.expect_to_see(["Time 4.00 s", your_turn])
+}
+
+test "V, Esc and the next window forget the moment too" {
+  (keys, plain_keys) = each(("v", "v"), (escape, ""), ("a\r", down + "\r"))
+  var player = Player.watching("", 10480ms), plain = Player()
+  player.press("t")
+  player.press(keys)
+  plain.press(plain_keys)
+  expect player.app.screen == plain.app.screen
+}
+
+test "T is shown all through practice, clear of the other messages, and in no other round" {
+  var player = Player.watching("2", 4s)
+  player.session.resize((78, 24))
+  player.app.has_unsaved_times = true
+  for keys in ["t", "p", "p", "p"] {
+    player.press(keys)
+    player.wait(10)
+    player.expect_to_see([" T go back ", " Your best times couldn't be saved. ", " V watch "])
+    player.expect_true_picture()
+  }
+
+  expect player.sees("The gnat fell")
+  player.press(each("r", "v", escape))
+  expect not player.sees("go back")
+}
+
+type PartOfATick = Int where 0 <= it < 80
+
+test "the moment is the same whatever I do, down to the part of a tick" (
+  window: u8,
+  ticks: u8,
+  before: PartOfATick,
+  since: PartOfATick,
+  presses: Presses,
+) {
+  // The shortest run in the house takes 107 ticks.
+  time = 80ms * (ticks % 107)
+  var player = Player.watching(down.repeat(window % windows.all.size), time)
+  player.let_pass(1ms * before)
+  var expected = player.round()
+  expected.toggle_pause()
+  player.press("t")
+  handed = player.frame().runs()
+
+  for _ in 0..2 {
+    expect player.round() == expected and player.frame().runs() == handed
+    player.press("p")
+    player.let_pass(79ms - 1ms * before)
+    expect player.round().time == time
+
+    player.let_pass(1ms)
+    expect player.round().time == time + 80ms
+
+    for pressed in presses {
+      player.press(pressed.keys)
+      player.let_pass(1ms * since)
+    }
+
+    player.press("t")
+  }
+}
