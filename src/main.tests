@@ -212,6 +212,39 @@ test "a run comes back paused after Ctrl-Z, and then ends in exactly its par" wi
   })
 }
 
+test "a round that I take over waits through Ctrl-Z, and falls alike each time" with scenarios {
+  on_machine(() => {
+    game = start_game()
+    game.type_text("2v")
+    _ = tasks.sleep(4040ms)
+    for _ in 0..2 {
+      press(game, "t", "Your turn. Any move carries on.")
+      game.type_text("\x1a")
+      _ = tasks.sleep(5s)
+      screen = screen_of(game).text()
+      expect ["Your turn", "Jam 2/9", "Time 4.00 s"].all(text => screen.contains(text))
+
+      press(game, "p", "The gnat fell")
+      expect screen_of(game).text().contains("Jam 3/9   Time 5.52 s")
+    }
+  })
+}
+
+test "finishing a par run for it saves no time and earns no star" with scenarios {
+  (saved, best) = each((none, "-"), (some(kitchen_in(30_000)), "30.00 s"))
+  on_machine(() => {
+    if saved is some(contents) { write_file(saved_file, contents) }
+    game = start_game()
+    game.type_text("v")
+    _ = tasks.sleep(10520ms)
+    press(game, "t", "Time 10.48 s")
+    press(game, "a", "All the jam in 10.48 s, as practice.")
+    press(game, "\x1b", "Kitchen         {best.pad_start(7)}    10.56 s")
+    game.type_text("q")
+    expect game.wait_for_exit(5s) == 0 and read_file(saved_file) == saved
+  })
+}
+
 test "a slower win in another game doesn't replace the best time" with scenarios {
   on_machine(() => {
     (fast, slow) = (start_game(), start_game())

@@ -984,3 +984,32 @@ test "the moment is the same whatever I do, down to the part of a tick" (
     player.press("t")
   }
 }
+
+test "the rest of a run's keys win in its par, wherever I take over" {
+  window = each(windows.all + [street.window(999)])
+  keys = if window.number is some(number) {
+    "{number}"
+  } else {
+    down.repeat(windows.all.find(window) else panic("no such window"))
+  }
+
+  var watcher = Player.watching(keys, 0s)
+  while watcher.app.is_playing() {
+    var app = copy watcher.app, tick = watcher.round().time / 80ms
+    app.apply(:take_over)
+    app.apply(:pause)
+    while app.is_playing() {
+      app.tick()
+      tick += 1
+      if tick % 3 == 0 and window.par.run.get(tick / 3) is some(some(move)) {
+        app.apply(:move(move))
+      }
+    }
+
+    expect app.screen is :practice(ended)
+      and ended.round.phase is :won
+      and ended.round.time == window.par.time
+    expect app.best_times == BestTimes {}
+    watcher.app.tick()
+  }
+}

@@ -26,6 +26,7 @@ try:
             game.wait_for(PARS[number])
             shows_in_time(game, "\r", "retry")
             shows_in_time(game, "v", "Watching")
+            shows_in_time(game, "t", "go back")
             game.press("\x1b")
             game.wait_for("quit")
 finally:
