@@ -64,7 +64,8 @@ pub fn App.apply(edit self, command: Command) {
 
   // A round gets just the move that was asked for, and no time passes.
   claim if command is :move(_) | :pause {
-    Round.play.calls.size == (if old @screen is :round(_) and command is :move(_) { 1 } else { 0 })
+    Round.play.calls.size
+        == (if old @screen is :round(_) | :practice(_) and command is :move(_) { 1 } else { 0 })
       and Round.tick never called
   }
 
@@ -76,16 +77,51 @@ pub fn App.apply(edit self, command: Command) {
     @screen == old @screen or own.is_fresh()
   }
 
-  // Watching never sets or changes a best time, and the player's moves do nothing to the run.
-  claim if old @screen is :watch(_) or command is :watch { @best_times == old @best_times }
+  // Neither watching nor practice changes a best time, and the player's moves do nothing to the
+  // run.
+  claim if old @screen is :watch(_) | :practice(_) or command is :watch {
+    @best_times == old @best_times
+  }
+
   claim if old @screen is :watch(_) and command is :move(_) { @screen == old @screen }
 
-  // A par run's round never becomes the player's. Theirs starts afresh.
-  claim if old @screen is :watch(_) and @screen is :round(own) { own.is_fresh() }
+  // A par run's round never becomes one that counts, even by way of practice. That starts afresh.
+  claim if old @screen is :watch(_) | :practice(_) and @screen is :round(own) { own.is_fresh() }
+
+  // Taking over moves nothing, collects nothing and takes no time. Going back gives the same
+  // moment.
+  claim if command is :take_over {
+    match old @screen {
+      :watch(watch) if watch.round.phase is :paused | :playing => @is_waiting_at_handover()
+        and @screen is :practice(practice)
+        and practice.round.stands_as(watch.round)
+        and @metronome == old @metronome
+      :practice(_) => @is_waiting_at_handover()
+      else => @screen == old @screen and @metronome == old @metronome
+    }
+  }
+
+  // No other command starts practice, and only a move or a pause plays it.
+  claim if command is not :take_over | :move(_) | :pause and @screen is :practice(_) {
+    @screen == old @screen
+  }
+
+  // The moment is kept for as long as the practice lasts, and then forgotten.
+  claim if old @screen is :practice(before) and @screen is :practice(after) {
+    after.handover == before.handover
+  }
+
+  claim if old @screen is :practice(_) and command is :move(_) | :pause | :end_number {
+    @screen is :practice(_)
+  }
+
+  claim if command is :start | :start_next | :watch | :leave { @screen is not :practice(_) }
 
   // A move or a pause carries on with the same round, at the same time.
-  claim if old @screen is :round(before) and command is :move(_) | :pause {
-    @screen is :round(after)
+  claim if old @screen is :round(_) and command is :move(_) | :pause { @screen is :round(_) }
+  claim if old @screen is :round(before) | :practice(Practice { round: before, .. })
+      and command is :move(_) | :pause {
+    @screen is :round(after) | :practice(Practice { round: after, .. })
       and after.window == before.window
       and after.time == before.time
       and after.pane.blind_rows == before.pane.blind_rows
@@ -128,12 +164,13 @@ pub fn App.tick(edit self) {
 
   // A round gets one tick, and no move that the player didn't make.
   claim if old @screen is not :watch(_) {
-    Round.tick.calls.size == (if old @screen is :round(_) { 1 } else { 0 })
+    Round.tick.calls.size == (if old @screen is :round(_) | :practice(_) { 1 } else { 0 })
       and Round.play never called
   }
 
-  claim if old @screen is :round(before) {
-    @screen is :round(after)
+  claim if old @screen is :round(_) { @screen is :round(_) }
+  claim if old @screen is :round(before) | :practice(Practice { round: before, .. }) {
+    @screen is :round(after) | :practice(Practice { round: after, .. })
       and after.window == before.window
       and after.pane.moire == before.pane.moire
       and if before.phase is :playing { after.time == before.time + 80ms } else { after == before }
@@ -141,6 +178,13 @@ pub fn App.tick(edit self) {
 
   // Watching never sets or changes a best time, even as the run wins.
   claim if old @screen is :watch(_) { @screen is :watch(_) and @best_times == old @best_times }
+
+  // Nor does practice, and it keeps the moment to go back to.
+  claim if old @screen is :practice(before) {
+    @screen is :practice(after)
+      and after.handover == before.handover
+      and @best_times == old @best_times
+  }
 
   match edit @screen {
     :menu(menu) => menu.tick()
@@ -165,13 +209,22 @@ pub fn App.merge_times(edit self, saved: BestTimes) {
   @best_times.merge(saved)
 }
 
-// A win always counts, for its own window and with its own time. Nothing else changes a best time.
+// A win in the player's own round always counts, for its own window and with its own time. Nothing
+// else changes a best time.
 spec fn App.keeps_fair_times(self, before: BestTimes) -> Bool {
   if @screen is :round(round) and round.phase is :won {
     @best_times.is_after(before, round.window.title, round.time)
   } else {
     @best_times == before
   }
+}
+
+spec fn App.is_waiting_at_handover(self) -> Bool {
+  @screen is :practice(practice)
+    and practice.is_waiting
+    and practice.round == practice.handover.round
+    and practice.round.phase is :paused
+    and @metronome.since_tick == practice.handover.metronome.since_tick
 }
 
 fn App.start(edit self, take screen: Screen) {

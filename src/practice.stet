@@ -12,9 +12,17 @@ pub type Practice {
   // Whether the player has yet to start the clock.
   pub readonly is_waiting: Bool = true,
 }
+  claim @handover.round.phase is :paused
+  claim if @is_waiting { @round == @handover.round }
+
+  // Nothing that the player does changes the moment that they go back to.
+  claim every method { @handover == old @handover }
 
 pub fn Practice.new(watched: Round, metronome: Metronome) -> Practice {
   require not watched.is_over()
+
+  claim result.is_waiting and result.round.stands_as(watched)
+  claim result.handover.metronome == metronome
 
   var round = watched
   if round.phase is :playing { round.toggle_pause() }

@@ -53,6 +53,15 @@ pub spec fn Round.is_fresh(self) -> Bool {
     and @pane == Pane { moire: @window.moire }
 }
 
+// Whether the two are alike in all but their phase.
+pub spec fn Round.stands_as(self, other: Round) -> Bool {
+  @window == other.window
+    and @pane == other.pane
+    and @gnat == other.gnat
+    and @jam == other.jam
+    and @time == other.time
+}
+
 pub fn Round.new(window: Window) -> Round {
   claim result.jam == window.jam and result.pane.moire == window.moire
   claim result.window == window and result.gnat == Gnat { cell: window.start }
