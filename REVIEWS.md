@@ -42,3 +42,41 @@ I found two small bugs. Neither loses a time or changes a round.
   the file no longer has it.
 - **Should the file be allowed to link to another folder?** The game won't start, as in bug 1. A linked
   folder works, and so does a link within the folder.
+
+## 2027-01-08, of c93d801
+I looked where the review above didn't, and found one small bug. It loses no time. The code hasn't
+changed since that review, so its bugs and questions still stand.
+
+### What I tried
+All of this was in the built program.
+- All 999 street windows on the screen. The dark cells and the gauge agree with a separate model that I
+  fed from the hint and the readouts, leaving out cells too near a band's edge for their rounding. Each
+  gnat starts on a dark cell, and undoing 1 to 17 slides gives the same dark cells back.
+- Ctrl-Z under bash, followed by `bg`, `kill`, `exit`, a resize or another key, and with no shell at all.
+  Also starting in the background or from a script, stop signals, and closing the terminal.
+- Alt with each printable ASCII key, unfinished escape sequences, and pasting.
+- Best times: a win with Enter, R or V and then Ctrl-C in the same burst, the folder removed during a
+  game, odd paths for it, and files with huge, repeated, unknown or wrongly typed entries.
+- Four minutes each on the list, paused and watching, with no leak. Holding → for 300 windows, with no
+  lag. Terminals from 1 by 1 to 500 by 130.
+
+### Bugs
+1. **Alt-Esc quits the game from the middle of a round.**
+   - Input: press Enter and →, and then Alt-Esc, which I sent as `ESC ESC`. Two presses of Esc 10 or 30 ms
+     apart do the same, as when it's held down.
+   - Right: the round carries on. "A key that's pressed with Alt does nothing", and "Esc and another key
+     within 50 ms count as that" (NOTES.md).
+   - Seen: the game quits with 0. It also does so from practice, a par run and the list. Alt-Q and the
+     other keys that I tried with Alt do nothing.
+
+### For the owner to decide
+- **Should an arrow key that arrives in two parts give up the round?** A slow connection can split one.
+  With 80 ms between `ESC` and `[A`, a hop counted as Esc, and the game went to the list. That follows
+  the limit of 50 ms in NOTES.md.
+- **Should a stop from outside pause the round, as Ctrl-Z does?** After `kill -TSTP`, the shell's prompt
+  is drawn over the picture, and at `fg` the round is running at once. The time away doesn't count.
+- **Should a relative `XDG_STATE_HOME` be ignored, as the XDG rules say?** With `XDG_STATE_HOME=rel`, times
+  are saved under the folder that the game starts in, so from another folder they seem to be gone.
+- **Should NOTES.md still say that a failed last save exits with 1?** It does at Q and Ctrl-C. At SIGTERM
+  or SIGHUP, the game says that it can't save and ends by that signal. That seems right, since an earlier
+  ticket had it end by the signal, so only the sentence would change.
