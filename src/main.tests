@@ -3,8 +3,8 @@ import tasks
 import unix
 import extra/tui
 import server/scenarios {
-  HostProcess, becomes_true, main_host, power_loss, read_file, run_command, start_command,
-  write_file,
+  HostProcess, becomes_true, main_host, power_loss, read_file, remove_file, run_command,
+  start_command, write_file,
 }
 import ./grid
 import ./pane { Pane }
@@ -362,6 +362,80 @@ test "a file that's damaged during a game is left alone" with scenarios {
     win_kitchen(game)
     press(game, "", "couldn't be saved")
     expect quit(game) == 1 and read_file(saved_file) == "shopping list"
+  })
+}
+
+test "a best time is put back in a file that an older copy has replaced" with scenarios {
+  (copied, best) = each((30_000, 10_560), (9000, 9000))
+  on_machine(() => {
+    game = start_game()
+    game.type_text("\r")
+    type_par_run(game, windows.kitchen)
+    press(game, "", "All the jam in 10.56 s")
+    write_file(saved_file, `{"milliseconds":{"Kitchen":` + "{copied}" + `,"Attic":20000}}`)
+    expect quit(game) == 0
+    expect read_file(saved_file) == `{"milliseconds":{"Kitchen":` + "{best}" + `,"Attic":20000}}`
+  })
+}
+
+// A shell reports a signal as 128 and its number.
+table WayOut | exit_code: Int {
+  q          | 0
+  escape     | 0
+  ctrl_c     | 130
+  sigterm    | 143
+  sighup     | 129
+}
+
+// This starts from the menu, and returns the exit code.
+fn WayOut.end(self, game: HostProcess) -> Int? {
+  match self {
+    :q => game.type_text("q")
+    :escape => game.type_text("\x1b")
+    :ctrl_c => game.type_text("\x03")
+    :sigterm => game.signal(:term)
+    :sighup => game.signal(:hup)
+  }
+
+  game.wait_for_exit(5s)
+}
+
+test "a file that's removed during a game is back at the end" with scenarios {
+  way_out = each(WayOut.all)
+  on_machine(() => {
+    write_file(saved_file, `{"milliseconds":{"Pantry":15000}}`)
+    game = start_game()
+    remove_file(saved_file)
+    expect way_out.end(game) == way_out.exit_code
+    expect read_file(saved_file) == `{"milliseconds":{"Pantry":15000}}`
+  })
+}
+
+test "nothing is written if the file holds every time, or there are none" with scenarios {
+  (way_out, saved) = (each(WayOut.all), each(none, some(`{ "milliseconds": { "Pantry": 15000 } }`)))
+  on_machine(() => {
+    if saved is some(contents) { write_file(saved_file, contents) }
+    game = start_game()
+    changes = disk_changes()
+    expect way_out.end(game) == way_out.exit_code
+    expect read_file(saved_file) == saved and disk_changes() == changes
+  })
+}
+
+// Counts every write, sync, rename and so on.
+fn disk_changes() -> Int {
+  var count = 0
+  main_host().edit_disk(disk => { count = disk.changes_tried })
+  count
+}
+
+test "a file that's damaged after a save is left alone, and the last save fails" with scenarios {
+  on_machine(() => {
+    game = start_game()
+    win_kitchen(game)
+    write_file(saved_file, "junk")
+    expect quit(game) == 1 and game.terminal_output().contains("can't save the best times")
+    expect read_file(saved_file) == "junk"
   })
 }
 
