@@ -111,6 +111,10 @@ fn run_on_screen(folder: Path, edit state: State) -> ui.Ending {
 }
 
 fn main() -> u8 {
+  // However the game ends, there's a last save, since anything may have become of the file.
+  claim after run_on_screen returned _ { storage.save called }
+  claim after run_on_screen failed _ { storage.save called }
+
   _ = cli.read<Options>("interference") catch e { return cli.report(e) }
   folder = storage.folder()
   loaded = storage.load(folder) catch e {

@@ -1,4 +1,5 @@
 // These tests run the real main on a simulated machine, where waiting takes no time.
+import json { Json }
 import tasks
 import unix
 import extra/tui
@@ -436,6 +437,98 @@ test "a file that's damaged after a save is left alone, and the last save fails"
     write_file(saved_file, "junk")
     expect quit(game) == 1 and game.terminal_output().contains("can't save the best times")
     expect read_file(saved_file) == "junk"
+  })
+}
+
+// Times in whole seconds, on either side of the 4.72 s that a win takes here.
+type Seconds = Int where 3 <= it <= 6
+data Times { kitchen: Seconds?, attic: Seconds? }
+type Contents = missing | junk | times(Times)
+type Happening = win | look_at_list | suspend | file_becomes(Contents)
+type Happenings = List<Happening> where it.size <= 4
+
+fn Contents.as_text(self) -> Text? {
+  match self {
+    :missing => none
+    :junk => "junk"
+    :times(times) => {
+      entries = times.by_window().map((title, time) => "\"{title}\": {time.ms()}")
+      `{ "milliseconds": {` + entries.join(", ") + "} }"
+    }
+  }
+}
+
+fn Times.by_window(self) -> Map<Text, Duration> {
+  var by_window = Map<Text, Duration>()
+  if @kitchen is some(seconds) { by_window["Kitchen"] = 1s * seconds }
+  if @attic is some(seconds) { by_window["Attic"] = 1s * seconds }
+  by_window
+}
+
+fn times_on_list(game: HostProcess) -> Map<Text, Duration> {
+  var shown = Map<Text, Duration>()
+  for title in ["Kitchen", "Attic"] {
+    (_, some(rest)) = screen_of(game).text().cut_text(title) else panic("the list isn't showing")
+    best = rest.words().first() else panic("{title} has no best time or dash")
+    if best.replace(".", "").to_int() is some(hundredths) { shown[title] = 10ms * hundredths }
+  }
+
+  shown
+}
+
+data TimesFile { milliseconds: Map<Text, Int> }
+
+TimesFile is Json
+
+fn times_in(contents: Text?) -> Map<Text, Duration> {
+  file = json.decode<TimesFile>(contents else return Map())
+  Map.of_pairs(file.milliseconds.map((title, best) => (title, 1ms * best)))
+}
+
+test "whatever becomes of the file, each time shown ends up there, or the game says it can't" (
+  first: Times,
+  happenings: Happenings,
+  way_out: WayOut,
+) with scenarios {
+  set_time_limit(120s)
+  on_machine(() => {
+    write_file(saved_file, Contents.times(first).as_text() else panic("times have a text"))
+    game = start_game()
+    for happening in happenings {
+      match happening {
+        :win => {
+          win_kitchen(game)
+          press(game, "\x1b", "choose")
+        }
+        :look_at_list => _ = tasks.sleep(1100ms)
+        :suspend => {
+          game.type_text("\x1a")
+          _ = tasks.sleep(2s)  // It reads no keys for about a second.
+        }
+        :file_becomes(contents) => match contents.as_text() {
+          some(text) => write_file(saved_file, text)
+          none => if read_file(saved_file) is not none { remove_file(saved_file) }
+        }
+      }
+    }
+
+    (shown, before) = (times_on_list(game), read_file(saved_file))
+    if before == "junk" {
+      exit_code = way_out.end(game)
+      has_failed = not shown.is_empty()
+      expect game.terminal_output().contains("can't save the best times") == has_failed
+      expect exit_code
+        == if has_failed and way_out is :q | :escape | :ctrl_c { 1 } else { way_out.exit_code }
+      expect read_file(saved_file) == "junk"
+      return
+    }
+
+    held = times_in(before)
+    var best = copy held
+    for title, time in shown { best[title] = min(time, held.get(title) else time) }
+    expect way_out.end(game) == way_out.exit_code
+    expect times_in(read_file(saved_file)) == best
+    if best == held { expect read_file(saved_file) == before }
   })
 }
 

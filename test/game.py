@@ -14,6 +14,7 @@ class Game:
         self.keyboard, self.terminal = pty.openpty()
         termios.tcsetwinsize(self.terminal, (24, 80))
         self.state = tempfile.mkdtemp(dir=os.getcwd()) + "/state"
+        self.times_file = f"{self.state}/interference/best-times.json"
         self.output = b""
 
     def start(self, **options):

@@ -1,5 +1,5 @@
 #!/usr/bin/env python3
-"""A time that couldn't be saved at first is saved at the end, even if the terminal has stalled."""
+"""A time that the file lacks is saved at the end, even if the terminal has stalled."""
 import itertools
 import json
 import os
@@ -26,19 +26,34 @@ def win_kitchen(game):
     return round(1000 * float(re.search(r"All the jam in (\S+) s", game.words())[1]))
 
 
-def check(stall, ending):
+def fail_to_save(game):
+    open(game.state, "x").close()
+    milliseconds = win_kitchen(game)
+    game.wait_for("couldn't be saved")
+    os.remove(game.state)
+    return milliseconds
+
+
+def remove_after_saving(game):
+    milliseconds = win_kitchen(game)
+    end = time.monotonic() + 20
+    while not os.path.exists(game.times_file):
+        assert time.monotonic() < end, "it didn't save"
+        game.read_for(0.02)
+
+    os.remove(game.times_file)
+    return milliseconds
+
+
+def check(lose_time, stall, ending):
     game = Game()
     try:
         game.start(start_new_session=True)
-        open(game.state, "x").close()
-        milliseconds = win_kitchen(game)
-        game.wait_for("couldn't be saved")
-        os.remove(game.state)
-
+        milliseconds = lose_time(game)
         stall(game)
         game.process.send_signal(ending)
         assert game.process.wait(40) == -ending
-        with open(f"{game.state}/interference/best-times.json") as saved:
+        with open(game.times_file) as saved:
             assert json.load(saved) == {"milliseconds": {"Kitchen": milliseconds}}
     finally:
         game.process.kill()
@@ -71,9 +86,14 @@ for is_in_menu, key in itertools.product([False, True], ["", "q", "\x1b", "\x03"
     stalls[f"{key!r} in {place}"] = stop_output(is_in_menu, key)
 
 # Each game spends most of its time waiting, so they all run at once.
-cases = list(itertools.product(stalls, [signal.SIGTERM, signal.SIGHUP]))
+losses = [fail_to_save, remove_after_saving]
+cases = list(itertools.product(losses, stalls, [signal.SIGTERM, signal.SIGHUP]))
 with ThreadPoolExecutor(len(cases)) as pool:
-    runs = [pool.submit(check, stalls[name], ending) for name, ending in cases]
+    runs = [pool.submit(check, loss, stalls[name], ending) for loss, name, ending in cases]
 
-failures = [f"{case}: {run.exception()!r}" for case, run in zip(cases, runs) if run.exception()]
+failures = [
+    f"{loss.__name__}, {name}, {ending.name}: {run.exception()!r}"
+    for (loss, name, ending), run in zip(cases, runs)
+    if run.exception()
+]
 assert not failures, f"{len(failures)} of {len(cases)} failed:\n" + "\n".join(failures)
