@@ -22,6 +22,8 @@
 11. Watching never sets or changes a best time.
 12. Taking over from a par run moves nothing, collects nothing and takes no time.
 13. Going back always gives me the moment at which I took over, whatever I've done since.
+14. When the game ends, each best time that it showed me is in the file or beaten there, or else it says
+    that it couldn't save.
 
 ## Other rules
 - A mesh is one set of parallel threads.
@@ -78,5 +80,10 @@
 - A game takes in other games' best times whenever its clock stops, and each second while it's stopped.
   If it can't read the file then, it carries on with the times that it has.
 - A best time is saved as soon as it's set. If that fails, the screen says so, and it's tried again
-  with the next best time, at Ctrl-Z, on quitting and at a signal, even if the terminal isn't taking
-  output. If the last try fails, the game exits with 1.
+  with the next best time.
+- At Ctrl-Z, on quitting and at a signal, the game saves any of its best times that the file lacks or has
+  slower, even if the file was removed or the terminal isn't taking output. The file's other times stay.
+  If it holds them all, or the game has none, nothing is written. A damaged file is left alone, and
+  the save fails.
+- If the last save fails, the game says so and exits with 1. At a signal, it says so and ends by that
+  signal.

@@ -16,6 +16,12 @@ pub spec fn BestTimes.is_after(self, before: BestTimes, title: Str, time: Durati
   }
 }
 
+pub fn BestTimes.covers(self, other: BestTimes) -> Bool {
+  claim result == every title, best in other.by_window { @matches_or_beats(title, best) }
+
+  other.by_window.all((title, time) => @by_window.get(title) is some(best) and best <= time)
+}
+
 pub fn BestTimes.record(edit self, title: Str, time: Duration) {
   claim @is_after(old self, title, time)
 

@@ -23,8 +23,6 @@ const time_to_stop = 5s
 // `last_tried` is the best of the times that came from the file, or that a save has been tried for.
 type State { app: App, last_tried: BestTimes }
 
-fn State.needs_saving(self) -> Bool { @app.has_unsaved_times or @app.best_times != @last_tried }
-
 // Nothing else touches a file.
 claim never uses files except [storage.load, storage.save]
 
@@ -35,19 +33,16 @@ fn choose_palette() -> colors.ColorSupport {
 }
 
 // Each new best time gets one try here, so that a bad disk can't keep stalling the game. One that
-// fails is tried again with the next, and before the screen is left, since that waits for the
-// terminal and may never finish.
+// fails is tried again with the next. There's also a save before the screen is left, since that
+// waits for the terminal and may never finish.
 fn autosave(folder: Path, edit state: State, is_leaving: Bool) {
   // Times that haven't been tried always start the timer, and are saved when it fires.
   claim (ui.every called) == (old state.app.best_times != old state.last_tried)
   claim before ui.every(_, period) { period <= 1ms }
 
-  // Otherwise there's a save just when the screen is left with a time that may not be in the file.
-  claim (storage.save called)
-    == (ui.every returned true
-      or (is_leaving
-        and (old state.app.has_unsaved_times or old state.app.best_times != old state.last_tried)))
-  claim before storage.save(place, times) {
+  // Otherwise there's a save just when the screen is left, since the file may have lost any time.
+  claim (storage.save called) == (ui.every returned true or is_leaving)
+  claim before storage.save(place, times, _) {
     identical(place, folder) and times == old state.app.best_times
   }
 
@@ -62,10 +57,12 @@ fn autosave(folder: Path, edit state: State, is_leaving: Bool) {
   claim identical(state.app.best_times, old state.app.best_times)
 
   is_due = state.app.best_times != state.last_tried and ui.every("save", 1ms)
-  if is_due or (is_leaving and state.needs_saving()) {
+  if is_due or is_leaving {
     state.last_tried = state.app.best_times
-    state.app.has_unsaved_times = false
-    storage.save(folder, state.app.best_times) catch _ { state.app.has_unsaved_times = true }
+    is_retry = replace(edit state.app.has_unsaved_times, false)
+    storage.save(folder, state.app.best_times, is_retry) catch _ {
+      state.app.has_unsaved_times = true
+    }
   }
 }
 
@@ -99,7 +96,7 @@ fn run_on_screen(folder: Path, edit state: State) -> ui.Ending {
           is_leaving = view.show(edit draft.app, palette)
           reload(folder, edit draft)
           autosave(folder, edit draft, is_leaving)
-          Rescue.set_times(if draft.needs_saving() { draft.app.best_times } else { none })
+          Rescue.set_times(draft.app.best_times)
         })
       })
     }
@@ -126,18 +123,16 @@ fn main() -> u8 {
   }
 
   var state = State { app: App(loaded), last_tried: loaded }
-  ending = run_on_screen(folder, edit state) catch e {
-    return io.report(1, "interference: can't use the terminal: {e}")
-  }
-
-  if state.needs_saving() {
-    storage.save(folder, state.app.best_times) catch e {
-      return io.report(1, "interference: can't save the best times: {e}")
-    }
-  }
-
-  match ending {
+  exit_code: u8 = match run_on_screen(folder, edit state) {
     :quit => 0
     :interrupted => 130  // as a shell reports Ctrl-C
+  } catch e {
+    io.report(1, "interference: can't use the terminal: {e}")
   }
+
+  storage.save(folder, state.app.best_times, is_retry: state.app.has_unsaved_times) catch e {
+    return io.report(1, "interference: can't save the best times: {e}")
+  }
+
+  exit_code
 }

@@ -23,7 +23,7 @@ fn Unsaved.mark_tried(edit self) {
 
 fn Unsaved.is_tried(self) -> Bool { @has_been_tried }
 
-// Runs `play`, which keeps `Rescue` told of any unsaved times. A cancel only reaches it after a try
+// Runs `play`, which keeps `Rescue` told of the best times. A cancel only reaches it after a try
 // at saving them.
 pub fn save_before_cancel<R: Owned>(folder: Path, play: fn() -> R) -> R {
   tasks.cancel_when(

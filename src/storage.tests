@@ -52,6 +52,14 @@ test "a save that succeeds outlasts a power loss, even the first" {
   expect loaded == times_of([("Kitchen", 5s)]) or (not is_saved and loaded == BestTimes {})
 }
 
+test "a retry that succeeds outlasts a power loss, wherever the first try failed" {
+  times = times_of([("Kitchen", 5s)])
+  Fs.failing_changes = [each(0..12)]
+  save("state", times) catch _ { save("state", times, is_retry: true) }
+  Disk.restart(each(0..9))
+  expect load("state") == times
+}
+
 type Place = attic | kitchen | pantry
 data Win { place: Place, ticks: u16 }
 
