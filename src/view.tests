@@ -893,6 +893,25 @@ test "going back after the blind raises it again" {
   expect player.round().pane.blind_rows == 0 and not player.sees("▼")
 }
 
+test "a loss in practice offers T before R, in 78 columns" {
+  (window, key, time, loss) = each(
+    ("2", "p", 5520ms, "The gnat fell out of the window."),
+    (down.repeat(6), down, 14s, "The blind came down on the jam."),
+  )
+  var player = Player.watching(window, 4s)
+  player.session.resize((78, 24))
+  player.press("t" + key)
+  player.play_until(time)
+  expect player.line_with(loss).trim() == "{loss} Press T to go back, or R to start again."
+}
+
+test "a loss in my own round offers R" {
+  var player = Player.in_window("Bathroom")
+  player.press(right)
+  player.play_until(560ms)
+  expect player.line_with("fell").trim() == "The gnat fell out of the window. Press R to try again."
+}
+
 test "T goes back after a win too" {
   var player = Player.watching("", 10480ms)
   player.press("t")
