@@ -912,6 +912,35 @@ test "a loss in my own round offers R" {
   expect player.line_with("fell").trim() == "The gnat fell out of the window. Press R to try again."
 }
 
+test "after any loss, the first key that's offered goes back to where that try began" (
+  window: u8,
+  taken_over_at: u8?,
+  presses: Presses,
+) {
+  var player = Player()
+  player.session.resize((78, 24))
+  player.press(down.repeat(window % windows.all.size) + "\r")
+  if taken_over_at is some(ticks) {
+    player.press("v")
+    player.play_until(80ms * (ticks % 107))
+    player.press("t")
+  }
+
+  began = player.frame().runs()
+  for pressed in presses {
+    player.press(pressed.keys)
+    player.wait(1)
+  }
+
+  if not player.app.is_playing() { player.press("p") }
+  while player.app.is_playing() { player.app.tick() }
+  if player.round().phase is :won { return }
+
+  (_, some(advice)) = player.line_with("Press ").cut_text("Press ") else panic("it has Press")
+  player.press(advice.first_bytes(1))
+  expect player.frame().runs() == began and advice.trim().ends_with("again.")
+}
+
 test "T goes back after a win too" {
   var player = Player.watching("", 10480ms)
   player.press("t")
