@@ -73,6 +73,8 @@
   sets no best time. It says "Your turn" until I move or press P, and again each time that I go back.
 - T goes back at any point in practice, even after a win. The moment includes the part of a tick that
   had been played. R, V, Esc and Enter after a win all forget it.
+- After a fall or the blind, practice says "Press T to go back, or R to start again." Any other round
+  says "Press R to try again."
 - T is shown on screen just where it takes over or goes back.
 - The game is drawn in color even under NO_COLOR, since light and dark are its rules.
 - If the file of best times can't be read at the start, the game names it once, gives the reason,

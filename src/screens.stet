@@ -141,7 +141,7 @@ fn menu_card(menu: Menu, listed: [Window], best_times: BestTimes) -> Frame {
 fn draw_own_round(edit frame: Frame, round: Round, best_times: BestTimes, palette: ColorSupport) {
   best = best_times.by_window.get(round.window.title)
   draw_round(edit frame, round, best, palette)
-  (message, style) = round_message(round, best)
+  (message, style) = round_message(round, best, after_loss: "Press R to try again.")
   frame.put(1, message_row, message, style)
   draw_round_keys(edit frame)
 }
@@ -226,7 +226,7 @@ fn draw_status(edit frame: Frame, round: Round, best: Duration?) {
   frame.put(67, 0, "Par {stopwatch(round.window.par.time)}", plain)
 }
 
-fn round_message(round: Round, best: Duration?) -> (Text, Style) {
+fn round_message(round: Round, best: Duration?, after_loss: Str) -> (Text, Style) {
   match round.phase {
     :paused if round.time > 0s => ("Paused. Any move carries on.", strong)
     :paused | :playing => (round.window.hint, plain)
@@ -235,8 +235,8 @@ fn round_message(round: Round, best: Duration?) -> (Text, Style) {
       good,
     )
     :won => ("All the jam in {stopwatch(round.time)}! Press Enter for the next window.", good)
-    :fell => ("The gnat fell out of the window. Press R to try again.", bad)
-    :blind_came_down => ("The blind came down on the jam. Press R to try again.", bad)
+    :fell => ("The gnat fell out of the window. {after_loss}", bad)
+    :blind_came_down => ("The blind came down on the jam. {after_loss}", bad)
   }
 }
 
@@ -247,7 +247,7 @@ fn practice_message(practice: Practice, best: Duration?) -> (Text, Style) {
   } else if round.phase is :won {
     ("All the jam in {stopwatch(round.time)}, as practice. Press Enter for the next window.", good)
   } else {
-    round_message(round, best)
+    round_message(round, best, after_loss: "Press T to go back, or R to start again.")
   }
 }
 
