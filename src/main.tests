@@ -695,6 +695,47 @@ test "no key does anything with Alt, in the menu or in a round" with scenarios {
   })
 }
 
+// With no gap, this is what a terminal sends for Alt-Esc.
+fn press_escape_twice(game: HostProcess, gap: Duration) {
+  if gap == 0s {
+    game.type_text("\x1b\x1b")
+  } else {
+    game.type_text("\x1b")
+    _ = tasks.sleep(gap)
+    game.type_text("\x1b")
+  }
+}
+
+test "Alt-Esc or two quick presses of Esc don't leave a round, a run or practice" with scenarios {
+  keys = each("\rp", "v", "vtp")
+  on_machine(() => {
+    game = start_game()
+    game.type_text(keys)
+    for gap in [0s, 10ms, 30ms] {
+      press_escape_twice(game, gap)
+      expect game.wait_for_exit(400ms) is none
+    }
+
+    expect screen_of(game).text().contains("Time 1.20 s")
+    press(game, "\x1b", "choose")
+    expect game.wait_for_exit(1s) is none
+  })
+}
+
+test "on the list they only end a number, and a lone Esc still quits" with scenarios {
+  gap = each(0s, 10ms, 30ms)
+  on_machine(() => {
+    game = start_game()
+    press(game, "4", "ж No. 4 ")
+    press_escape_twice(game, gap)
+    expect game.wait_for_exit(1s) is none
+
+    press(game, "1", "ж No. 1 ")
+    game.type_text("\x1b")
+    expect game.wait_for_exit(55ms) == 0
+  })
+}
+
 test "Ctrl-C isn't a success" with scenarios {
   on_machine(() => {
     game = start_game()
