@@ -736,6 +736,69 @@ test "on the list they only end a number, and a lone Esc still quits" with scena
   })
 }
 
+// Each is sent behind an Esc. These are the keys that leave or quit, and those that could begin or
+// end an escape sequence.
+const keys_for_alt: [Str] = [
+  "\x1b", "q", "r", "v", "\r", "\x03", "\x1a", "\x1b[A", "\x1bOA", "[1;3A", "[27;3u", "\x1b[E", "[",
+  "O", "]", "P", "\\", "é",
+]
+
+// The keys get there from the list, and leave the clock stopped.
+table Place | keys: Str {
+  list      | ""
+  round     | "\r"
+  run       | "vp"
+  practice  | "vt"
+}
+
+// After the typing, the game has to be where it was, and each lone Esc has to go just one step out.
+fn expect_to_stay(place: Place, type_into: fn(HostProcess)) {
+  on_machine(() => {
+    game = start_game()
+    game.type_text(place.keys)
+    _ = tasks.sleep(100ms)
+    before = screen_of(game).text()
+    type_into(game)
+    expect game.wait_for_exit(100ms) is none
+    if place is not :list {
+      expect screen_of(game).text() == before
+      game.type_text("\x1b")
+      expect game.wait_for_exit(55ms) is none and screen_of(game).text().contains("choose")
+    }
+
+    game.type_text("\x1b")
+    expect game.wait_for_exit(55ms) == 0
+  })
+}
+
+test "no two keys with Alt leave or quit, however close together" with scenarios {
+  set_time_limit(120s)
+  (place, gap) = (each(Place.all), each(0s, 30ms, 60ms))
+  expect_to_stay(place, game => {
+    for first in keys_for_alt {
+      for second in keys_for_alt {
+        game.type_text("\x1b{first}")
+        if gap > 0s { _ = tasks.sleep(gap) }
+        game.type_text("\x1b{second}")
+        expect game.wait_for_exit(60ms) is none
+      }
+    }
+  })
+}
+
+type QuickGap = Int where 0 <= it < 50
+type QuickGaps = List<QuickGap> where 1 <= it.size <= 8
+
+test "nor does Esc while it's held down" (place: Place, gaps: QuickGaps) with scenarios {
+  expect_to_stay(place, game => {
+    game.type_text("\x1b")
+    for gap in gaps {
+      _ = tasks.sleep(1ms * gap)
+      game.type_text("\x1b")
+    }
+  })
+}
+
 test "Ctrl-C isn't a success" with scenarios {
   on_machine(() => {
     game = start_game()
