@@ -24,6 +24,7 @@
 13. Going back always gives me the moment at which I took over, whatever I've done since.
 14. When the game ends, each best time that it showed me is in the file or beaten there, or else it says
     that it couldn't save.
+15. A key that I press with Alt never leaves a round or quits the game.
 
 ## Other rules
 - A mesh is one set of parallel threads.
@@ -47,7 +48,8 @@
   paused round, a finished one or the menu comes back as it was, and the whole screen is drawn again.
 - A round runs on while the terminal isn't taking output.
 - A key that's pressed with Alt does nothing, except to end a number that's being typed. Esc and another
-  key within 50 ms count as that.
+  key within 50 ms count as that, even if the other is Esc too. So do any number of Escs that each come
+  within 50 ms of the last, as when it's held down.
 - Every window is open from the start.
 - A par run is a win by the ordinary rules, with at least three ticks from each key to the next. A par
   is at most 20 s. On the street it's at least 6 s, and the run never goes over 5 s without a drop.

@@ -10,6 +10,7 @@ import terminal
 import extra/term_ui as ui
 import ./app { App }
 import ./best_times { BestTimes }
+import ./keyboard { Keyboard }
 import ./rescue { Rescue }
 import ./storage
 import ./view
@@ -90,10 +91,13 @@ fn run_on_screen(folder: Path, edit state: State) -> ui.Ending {
   palette = choose_palette()
   options = ui.Options { palette, uses_mouse: false }
   (ending, received) = terminal.full_screen(time_to_stop, screen => {
-    with ScreenIo = screen.io(), Rescue = rescue.Unsaved() {
+    with Keyboard = keyboard.Heard(),
+        ScreenIo = screen.io(),
+        ScreenIo = keyboard.Listener {},
+        Rescue = rescue.Unsaved() {
       rescue.save_before_cancel(folder, () => {
         ui.run(edit state, options, (edit draft, edit provider) => with ui.View = edit provider {
-          is_leaving = view.show(edit draft.app, palette)
+          is_leaving = view.show(edit draft.app, palette, Keyboard.is_escape_alone())
           reload(folder, edit draft)
           autosave(folder, edit draft, is_leaving)
           Rescue.set_times(draft.app.best_times)

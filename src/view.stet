@@ -43,7 +43,7 @@ table round_command(key: Key) -> Command? {
 
 // This runs several times for each key or timer, so what it does outside a handler has to be safe
 // to repeat. Returns whether it's handling a key that quits or suspends the program.
-pub fn show(edit app: App, palette: ColorSupport) -> Bool {
+pub fn show(edit app: App, palette: ColorSupport, is_escape_alone: Bool) -> Bool {
   // App's own claim covers its methods, but not replacing the whole of it.
   claim every title, best in old app.best_times.by_window {
     app.best_times.matches_or_beats(title, best)
@@ -52,13 +52,16 @@ pub fn show(edit app: App, palette: ColorSupport) -> Bool {
   // This comes before anything that could start or stop the clock.
   if app.metronome.advance(ui.elapsed(), was_playing: app.is_playing()) { app.tick() }
 
-  // These keys are passed on. It's the event loop that quits at Ctrl-C and suspends at Ctrl-Z.
   var is_leaving = false
   ui.intercept_keys(event => {
     if event is :key(key, mods) and (mods is not :plain or digit_of(key) is none) {
       app.apply(:end_number)
     }
 
+    // An Esc that isn't alone is part of a key with Alt, so it goes no further.
+    if event is :key(:escape, _) and not is_escape_alone { return true }
+
+    // The rest are passed on. It's the event loop that quits at Ctrl-C and suspends at Ctrl-Z.
     if event is :key(:char('z'), :ctrl) { pause(edit app) }
     is_leaving = event is :key(:char('c' | 'z'), :ctrl)
       or (event is :key(key, :plain) and quits(app, ignoring_case(key)))

@@ -37,7 +37,7 @@ fn Player.round(self) -> round.Round { @app.screen.shown_round() else panic("the
 
 fn Player.frame(edit self) -> tui.Frame {
   @session.render((edit provider) => with ui.View = edit provider {
-    _ = show(edit @app, :true_color)
+    _ = show(edit @app, :true_color, is_escape_alone: true)
   })
 }
 
