@@ -1,4 +1,5 @@
 // These tests run the real main on a simulated machine, where waiting takes no time.
+import file_details
 import json { Json }
 import tasks
 import unix
@@ -14,6 +15,7 @@ import ./search
 import ./street
 import ./windows
 
+const saved_folder = "/home/player/.local/state/interference"
 const saved_file = "/home/player/.local/state/interference/best-times.json"
 
 // Returns the file that has just this time for the kitchen.
@@ -597,7 +599,7 @@ table Obstacle   | reason: Str {
 fn Obstacle.put_in_place(self) {
   match self {
     :folder => write_file("{saved_file}/inside", "")
-    :file_as_folder => write_file("/home/player/.local/state/interference", "")
+    :file_as_folder => write_file(saved_folder, "")
     :no_access => {
       write_file(saved_file, kitchen_in(9000))
       main_host().edit_disk(disk => disk.denied.push(saved_file))
@@ -614,6 +616,41 @@ test "whatever stops a read, the message has the file once and the reason" with 
     result = run_command("")
     expect result.exit_code == 1 and result.stderr.contains(obstacle.reason)
     expect result.stderr.count(saved_file) == 1
+  })
+}
+
+fn make_link(target: Str, at: Str) {
+  main_host().edit_disk(disk => with Fs, Disk, FileInfo, FileControl = edit disk {
+    file_details.make_symlink(system.any_path(target), system.any_path(at))
+  })
+}
+
+test "a link out of the folder is refused in one line, which says what to do" with scenarios {
+  on_machine(() => {
+    write_file("/dotfiles/times.json", kitchen_in(8400))
+    write_file("{saved_folder}/other", "")
+    make_link("/dotfiles/times.json", at: saved_file)
+    result = run_command("")
+    expect result.exit_code == 1
+    expect result.stderr
+      == "interference: can't read {saved_file}: it's a link out of its folder, so link the folder instead\n"
+    expect read_file("/dotfiles/times.json") == kitchen_in(8400)
+  })
+}
+
+test "a linked folder works, and so does a link within the folder" with scenarios {
+  (file, target, at) = each(
+    ("/dotfiles/best-times.json", "/dotfiles", saved_folder),
+    ("{saved_folder}/mine.json", "mine.json", saved_file),
+  )
+  on_machine(() => {
+    write_file("/home/player/.local/state/other", "")
+    write_file(file, kitchen_in(8400))
+    make_link(target, at)
+    game = start_game()
+    press(game, "", "Kitchen          8.40 s")
+    win_kitchen(game)
+    expect quit(game) == 0 and read_file(file) == kitchen_in(4720)
   })
 }
 
