@@ -18,6 +18,10 @@ class Game:
         self.output = b""
 
     def start(self, **options):
+        self.launch(**options)
+        self.wait_for("INTERFERENCE")
+
+    def launch(self, **options):
         self.process = subprocess.Popen(
             os.environ["PROGRAM"],
             stdin=self.terminal,
@@ -26,7 +30,20 @@ class Game:
             env={"XDG_STATE_HOME": self.state, "COLORTERM": "truecolor", "TERM": "xterm-256color"},
             **options,
         )
-        self.wait_for("INTERFERENCE")
+
+    def wait_for_exit(self):
+        end = time.monotonic() + 20
+        while self.process.poll() is None:
+            assert time.monotonic() < end, "it didn't end"
+            self.read_for(0.02)
+
+        self.read_for(0.1)
+        return self.process.returncode
+
+    def close(self):
+        self.process.kill()
+        os.close(self.keyboard)
+        os.close(self.terminal)
 
     def press(self, keys):
         self.output = b""
