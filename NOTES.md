@@ -81,6 +81,8 @@
 - The game is drawn in color even under NO_COLOR, since light and dark are its rules.
 - If the file of best times can't be read at the start, the game names it once, gives the reason,
   leaves it alone and exits with 1.
+- A file of times that's a link out of its folder can't be read or saved, even if it was made during the
+  game or leads to nothing. The reason is one line, which says to link the folder instead.
 - A game takes in other games' best times whenever its clock stops, and each second while it's stopped.
   If it can't read the file then, it carries on with the times that it has.
 - A best time is saved as soon as it's set. If that fails, the screen says so, and it's tried again

@@ -119,9 +119,10 @@ fn main() -> u8 {
   _ = cli.read<Options>("interference") catch e { return cli.report(e) }
   folder = storage.folder()
   loaded = storage.load(folder) catch e {
-    // The disk's failures name the file themselves.
+    // The disk's failures and a link's name the file themselves.
     return io.report(1, match e {
       io.Error(failure) => "interference: can't read {system.unquoted_line(failure.unquoted())}"
+      storage.LinkOut(link) => "interference: can't read {link}"
       else => "interference: can't read {storage.file_in(folder).display()}: {e}"
     })
   }

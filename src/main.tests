@@ -594,6 +594,8 @@ table Obstacle   | reason: Str {
   no_access      | "access is denied"
   not_json       | "must be JSON"
   negative_time  | "a time is negative"
+  link_out       | "it's a link out of its folder"
+  loop_of_links  | "the path or the operation is invalid"
 }
 
 fn Obstacle.put_in_place(self) {
@@ -606,6 +608,10 @@ fn Obstacle.put_in_place(self) {
     }
     :not_json => write_file(saved_file, "shopping list")
     :negative_time => write_file(saved_file, kitchen_in(-1))
+    :link_out | :loop_of_links => {
+      write_file("{saved_folder}/other", "")
+      make_link(if self is :link_out { ".." } else { saved_file }, at: saved_file)
+    }
   }
 }
 

@@ -2,12 +2,22 @@
 import io
 import json { Json }
 import settings
+import system
 import ./best_times { BestTimes }
+import ./links
 
 data Saved { milliseconds: Map<Text, Int> }
   where milliseconds.all((_, best) => best >= 0), "a time is negative"
 
 Saved is Json { is_saved = true }
+
+pub data LinkOut { file: Text }
+
+LinkOut is Shown {
+  fn text(self) -> LogLine {
+    "{system.unquoted_line(@file)}: it's a link out of its folder, so link the folder instead"
+  }
+}
 
 pub fn folder() -> Path {
   settings.path("XDG_STATE_HOME/interference")
@@ -21,10 +31,9 @@ pub fn file_in(folder: Path) -> Path { "{folder}/best-times.json" }
 pub fn load(folder: Path) -> BestTimes {
   claim never uses files except [files.read]
 
-  contents = io.read(file_in(folder)) catch io.Error { reason: :missing, .. } {
-    return BestTimes {}
-  }
-
+  file = file_in(folder)
+  if links.leads_out(folder, file) { fail LinkOut { file: file.display() } }
+  contents = io.read(file) catch io.Error { reason: :missing, .. } { return BestTimes {} }
   decode(contents)
 }
 
