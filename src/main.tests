@@ -571,6 +571,15 @@ test "the times are kept in the first folder that's set" with scenarios {
   })
 }
 
+test "a relative XDG_STATE_HOME counts as unset" with scenarios {
+  on_machine(["XDG_STATE_HOME=rel"], () => {
+    win_kitchen(start_game())
+    expect read_file("rel/interference/best-times.json") is none
+    expect read_file(saved_file) == kitchen_in(4720)
+    press(start_game(), "", "Kitchen          4.72 s")
+  })
+}
+
 test "a file of times that can't be read isn't taken for a missing one" with scenarios {
   on_machine(() => {
     write_file("{saved_file}/inside", "a folder is in its place")
