@@ -580,6 +580,18 @@ test "a relative XDG_STATE_HOME counts as unset" with scenarios {
   })
 }
 
+test "no setting makes the times depend on the folder that the game starts in" with scenarios {
+  not_absolute: [Str] = ["", "rel", ".", "../up", "~/state"]
+  (state, local) = (each(not_absolute + ["/state"]), each(not_absolute + ["/local"]))
+  on_machine(["XDG_STATE_HOME={state}", "LOCALAPPDATA={local}"], () => {
+    write_file("/state/interference/best-times.json", kitchen_in(1000))
+    write_file("/local/interference/best-times.json", kitchen_in(2000))
+    write_file(saved_file, kitchen_in(3000))
+    seconds = if state == "/state" { 1 } else if local == "/local" { 2 } else { 3 }
+    press(start_game(), "", "Kitchen          {seconds}.00 s")
+  })
+}
+
 test "a file of times that can't be read isn't taken for a missing one" with scenarios {
   on_machine(() => {
     write_file("{saved_file}/inside", "a folder is in its place")
