@@ -20,10 +20,15 @@ LinkOut is Shown {
 }
 
 pub fn folder() -> Path {
-  settings.path("XDG_STATE_HOME/interference")
-    else settings.path("LOCALAPPDATA/interference")
+  if_absolute(settings.path("XDG_STATE_HOME/interference"))
+    else if_absolute(settings.path("LOCALAPPDATA/interference"))
     else settings.path("HOME/.local/state/interference")
     else fail settings.invalid("HOME", "it isn't set")
+}
+
+// A relative path would depend on where the game was started. Even on Windows, C:\a is /C/a here.
+fn if_absolute(take path: Path?) -> Path? {
+  if path is some(given) and given.display().starts_with("/") { path } else { none }
 }
 
 pub fn file_in(folder: Path) -> Path { "{folder}/best-times.json" }

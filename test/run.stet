@@ -2,6 +2,7 @@
 import exec
 import net
 import settings
+import system
 import tasks
 import extra/tui
 
@@ -15,13 +16,14 @@ fn wait_for(terminal: net.Conn, edit screen: tui.Pane, text: Str) {
 
 fn main() {
   program = settings.program("PROGRAM") else panic("PROGRAM isn't set")
+  :ok(here) = Disk.real_path(".") else panic("the working folder has no path")
   options = exec.Start {
     input: :terminal,
     output: :terminal,
     rows: 24,
     columns: 80,
     // This keeps it away from the real player's best times.
-    settings: [exec.EnvVar { name: "XDG_STATE_HOME", value: "." }],
+    settings: [exec.EnvVar { name: "XDG_STATE_HOME", value: system.any_setting(here) }],
     input_permit: exec.any_input(),
   }
 
