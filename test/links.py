@@ -103,7 +103,10 @@ def check(is_folder_linked, target, spelling, route, is_during_game):
 
 routes = ["directly", "by a link to the file", "by a link to its folder"]
 cases = list(itertools.product([False, True], TARGETS, SPELLINGS, routes, [False, True]))
-with ThreadPoolExecutor(24) as pool:
+
+# street.py runs beside this and times the game, so it comes first.
+os.nice(19)
+with ThreadPoolExecutor(8) as pool:
     runs = [pool.submit(check, *case) for case in cases]
 
 failures = [f"{case}: {run.exception()!r}" for case, run in zip(cases, runs) if run.exception()]

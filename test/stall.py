@@ -85,10 +85,10 @@ for is_in_menu, key in itertools.product([False, True], ["", "q", "\x1b", "\x03"
     place = "the menu" if is_in_menu else "a won round"
     stalls[f"{key!r} in {place}"] = stop_output(is_in_menu, key)
 
-# Each game spends most of its time waiting, so they all run at once.
+# Each game spends most of its time waiting, so all of one loss's stalls run at once.
 losses = [fail_to_save, remove_after_saving]
 cases = list(itertools.product(losses, stalls, [signal.SIGTERM, signal.SIGHUP]))
-with ThreadPoolExecutor(len(cases)) as pool:
+with ThreadPoolExecutor(len(cases) // len(losses)) as pool:
     runs = [pool.submit(check, loss, stalls[name], ending) for loss, name, ending in cases]
 
 failures = [
