@@ -1,9 +1,11 @@
 # Notes
 
 ## Open questions
-- Should a win count after I've taken over from the par run? The ticket for T doesn't say. For now it
-  sets no best time and earns no star. Otherwise T just before the last drop would get the par by
-  watching, against rule 11, and rule 5 would keep that time for good.
+- Should a relative `HOME` be refused? A relative `XDG_STATE_HOME` or `LOCALAPPDATA` counts as unset, but
+  nothing comes after `HOME`. For now it's used, so the times then depend on where the game starts.
+- Is it all right to refuse a file of times that's linked out of its folder, and back in by a second
+  link out there? For now it gets the same line as any link out, since the game can't look at the second
+  link without setting off the advice about its limits.
 
 ## What must always hold
 1. The bands that I see come from the spacing, offset and angle of the two meshes, and nothing else.
@@ -33,7 +35,8 @@
   can climb one by hopping. A hop rises three rows.
 - When the bands move, a standing gnat goes onto the top of one if that's at most two rows away.
   Otherwise it keeps its place while it has footing, and then shifts up to three columns to find some, or
-  a row up if it's inside the band. A faster band leaves it.
+  a row up if it's inside the band. A faster band leaves it, and in a few places on the street so does
+  a slow one, as is meant.
 - A gnat that's rising in a hop is only carried if it's inside a band: its own cell and the one below
   are both dark just before the slide or turn. It stays where it is if it still has footing. Otherwise
   it's swept along its row to the nearest footing within three columns, the left one on a tie, or else
@@ -46,6 +49,7 @@
   too small pauses it. The part of a tick that was played before a pause still counts.
 - Ctrl-Z pauses a running round just as P does, and suspends the game. The time away doesn't count. A
   paused round, a finished one or the menu comes back as it was, and the whole screen is drawn again.
+- Only Ctrl-Z pauses and suspends. A stop that's sent from outside, as by `kill -TSTP`, doesn't pause.
 - A round runs on while the terminal isn't taking output.
 - A key that's pressed with Alt does nothing, except to end a number that's being typed. Esc and another
   key within 50 ms count as that, even if the other is Esc too. So do any number of Escs that each come
@@ -63,7 +67,8 @@
 - The list's eighth line starts at the lowest number that has no best time when the game starts, or at
   No. 1 if all have one. After that it's the last one chosen or played, whatever other games save.
 - On the list, a fourth digit starts a new number. So does one after any other key, even a key that
-  does nothing else. A 0 that would start one is ignored, and doesn't go to the eighth line.
+  does nothing else, though the keypad's middle key, with Num Lock off, needn't end a number. A 0 that
+  would start one is ignored, and doesn't go to the eighth line.
 - Choosing or opening a window takes under a quarter of a second.
 - Enter after a win goes from Skylight to No. 1, on by number, and from No. 999 to Kitchen.
 - V gives up any round in progress. While I watch, my own moves do nothing, and only P resumes after a
@@ -72,7 +77,8 @@
   presses no more. The gnat keeps its heading and the rest of its hop. T does nothing once the run has
   ended, or in a round that I started from the beginning.
 - A round that I took over is practice. It follows the usual rules, but its win says "as practice", and
-  sets no best time. It says "Your turn" until I move or press P, and again each time that I go back.
+  sets no best time or star. It says "Your turn" until I move or press P, and again each time that I go
+  back.
 - T goes back at any point in practice, even after a win. The moment includes the part of a tick that
   had been played. R, V, Esc and Enter after a win all forget it.
 - After a fall or the blind, practice says "Press T to go back, or R to start again." Any other round
