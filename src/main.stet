@@ -94,7 +94,7 @@ fn run_on_screen(folder: Path, edit state: State) -> ui.Ending {
     with Keyboard = keyboard.Heard(),
         ScreenIo = screen.io(),
         ScreenIo = keyboard.Listener {},
-        Rescue = rescue.Unsaved() {
+        Rescue = rescue.Latest() {
       rescue.save_before_cancel(folder, () => {
         ui.run(edit state, options, (edit draft, edit provider) => with ui.View = edit provider {
           is_leaving = view.show(edit draft.app, palette, Keyboard.is_escape_alone())
@@ -119,7 +119,7 @@ fn main() -> u8 {
   _ = cli.read<Options>("interference") catch e { return cli.report(e) }
   folder = storage.folder()
   loaded = storage.load(folder) catch e {
-    // The disk's failures and a link's name the file themselves.
+    // The first two kinds of failure name the file themselves.
     return io.report(1, match e {
       io.Error(failure) => "interference: can't read {system.unquoted_line(failure.unquoted())}"
       storage.LinkOut(link) => "interference: can't read {link}"

@@ -6,22 +6,22 @@ import ./storage
 
 const tried = tasks.Notify.new()
 
-pub type Unsaved { times: BestTimes? = none, has_been_tried: Bool = false }
+pub type Latest { times: BestTimes? = none, has_been_tried: Bool = false }
 
-pub shared port Rescue = Unsaved { set_times, times_to_save, mark_tried, is_tried }
+pub shared port Rescue = Latest { set_times, times_to_save, mark_tried, is_tried }
 
-pub fn Unsaved.new() -> Unsaved { Unsaved {} }
+pub fn Latest.new() -> Latest { Latest {} }
 
-pub fn Unsaved.set_times(edit self, take times: BestTimes?) { @times = times }
+pub fn Latest.set_times(edit self, take times: BestTimes?) { @times = times }
 
-fn Unsaved.times_to_save(self) -> BestTimes? { @times }
+fn Latest.times_to_save(self) -> BestTimes? { @times }
 
-fn Unsaved.mark_tried(edit self) {
+fn Latest.mark_tried(edit self) {
   @has_been_tried = true
   tried.wake_all()
 }
 
-fn Unsaved.is_tried(self) -> Bool { @has_been_tried }
+fn Latest.is_tried(self) -> Bool { @has_been_tried }
 
 // Runs `play`, which keeps `Rescue` told of the best times. A cancel only reaches it after a try
 // at saving them.

@@ -1,7 +1,7 @@
 import sim
 import system { FakeDisk }
 
-with Fs, Disk, FileInfo, FileControl = FakeDisk.new(), Rescue = Unsaved()
+with Fs, Disk, FileInfo, FileControl = FakeDisk.new(), Rescue = Latest()
 
 const won = BestTimes { by_window: Map.of_pairs([("Kitchen", 8400ms)]) }
 
