@@ -1,12 +1,5 @@
 # Notes
 
-## Open questions
-- Should a relative `HOME` be refused? A relative `XDG_STATE_HOME` or `LOCALAPPDATA` counts as unset, but
-  nothing comes after `HOME`. For now it's used, so the times then depend on where the game starts.
-- Is it all right to refuse a file of times that's linked out of its folder, and back in by a second
-  link out there? For now it gets the same line as any link out, since the game can't look at the second
-  link without setting off the advice about its limits.
-
 ## What must always hold
 1. The bands that I see come from the spacing, offset and angle of the two meshes, and nothing else.
 2. A cell holds my gnat up exactly when it is drawn dark.
