@@ -945,3 +945,70 @@ fn expect_picture_of(game: HostProcess, pane: Pane) {
     }
   }
 }
+
+test "a time for a window that doesn't exist isn't shown, and stays in the file" with scenarios {
+  on_machine(() => {
+    write_file(saved_file, `{"milliseconds":{"Kitchen":30000,"Cellar":5000}}`)
+    game = start_game()
+    expect not screen_of(game).text().contains("Cellar")
+
+    game.type_text("\r")
+    type_par_run(game, windows.kitchen)
+    press(game, "", "All the jam in 10.56 s")
+    expect read_file(saved_file) == `{"milliseconds":{"Kitchen":10560,"Cellar":5000}}`
+  })
+}
+
+test "a win that ties my best time is called the best, and writes nothing" with scenarios {
+  saved = `{ "milliseconds": { "Kitchen": 10560 } }`
+  on_machine(() => {
+    write_file(saved_file, saved)
+    game = start_game()
+    game.type_text("\r")
+    type_par_run(game, windows.kitchen)
+    press(game, "", "All the jam in 10.56 s, your best time!")
+    expect WayOut.ctrl_c.end(game) == 130 and read_file(saved_file) == saved
+  })
+}
+
+test "on a terminal that's too small, Enter, Q and Esc do nothing, and Ctrl-C quits"
+    with scenarios {
+  request = "Make the terminal at least 78 by 24, or press Ctrl-C to quit."
+  on_machine(() => {
+    game = start_command("", has_terminal: true)
+    game.resize(77, 24)
+    press(game, "", request)
+    for key in ["\r", "q", "\x1b"] {
+      game.type_text(key)
+      expect game.wait_for_exit(1s) is none
+    }
+
+    game.resize(78, 24)
+    press(game, "", "ж Kitchen")
+    game.resize(77, 24)
+    press(game, "", request)
+    expect WayOut.ctrl_c.end(game) == 130
+  })
+}
+
+test "--help prints the usage, and an operand is refused" with scenarios {
+  on_machine(() => {
+    (help, refused) = (run_command("--help"), run_command("x"))
+    expect help.exit_code == 0 and help.stdout.lower_ascii().contains("usage: interference")
+    expect refused.exit_code == 2 and refused.stderr.contains("it doesn't take any operands")
+  })
+}
+
+test "it won't start with nowhere to keep the times" with scenarios {
+  scenarios.run(main, autostart: false, () => {
+    result = run_command("")
+    expect result.exit_code == 2 and result.stderr.contains("HOME: it isn't set")
+  })
+}
+
+test "a relative HOME is used as it's given" with scenarios {
+  scenarios.run(main, autostart: false, settings: ["HOME=rel"], () => {
+    write_file("rel/.local/state/interference/best-times.json", kitchen_in(8400))
+    press(start_game(), "", "Kitchen          8.40 s")
+  })
+}

@@ -1061,3 +1061,61 @@ test "the rest of a run's keys win in its par, wherever I take over" {
     watcher.app.tick()
   }
 }
+
+test "the gauge follows each slide and turn, as far as the mesh's stop" {
+  var player = Player()
+  player.press(" ")
+  player.wait(5)
+  player.expect_to_see(["Kitchen", "Time 0.00 s"])
+
+  player.press("a")
+  expect player.sees("Slide 0.93 mm")
+
+  player.press("d")
+  expect player.sees("Slide 0.00 mm")
+
+  player.press("w".repeat(12))
+  player.expect_to_see(["Turn +2.0°", "↑ 29 times as far"])
+
+  player.press("s")
+  player.expect_to_see(["Turn +1.9°", "↑ 30 times as far"])
+}
+
+// Returns each cell's glyph and style, row by row, on a terminal of 80 by 24.
+fn Player.cells(edit self) -> List<List<(Char, tui.Style)>> {
+  @frame().runs()[2..20].map(runs => {
+    copy runs.flat_map(run => run.text.char_list().map(glyph => (glyph, run.style)))[2..78]
+  })
+}
+
+test "meshes that match make no bands, so the gnat falls out and is no longer drawn" {
+  var player = Player.in_kitchen()
+  player.press("s".repeat(10) + "p")
+  expect player.sees("Slide 0.00 mm   Turn +0.0°   The meshes match, so there are no bands")
+  cells = player.cells()
+  expect cells.all(row => row.all(((glyph, style)) => shade_of(glyph, style) == '.'))
+  expect cells[15][8].0 == 'Ж'
+
+  player.press("p")
+  player.wait(3)
+  player.expect_to_see(["Time 0.24 s", "The gnat fell out of the window."])
+  expect not player.sees("Ж") and not player.sees("ж")
+}
+
+fn Player.color_of(edit self, text: Str) -> tui.Color {
+  runs = @frame().runs().flat_map(line => line)
+  (runs.first_where(run => run.text.contains(text)) else panic("{text} isn't shown")).style.color
+}
+
+test "the blind's countdown turns red under 5 s, and the round is lost at 0" {
+  var player = Player.in_window("Skylight")
+  player.press(down)
+  player.play_until(8960ms)
+  expect player.color_of("Blind in 6 s") == tui.Style {}.color
+
+  player.play_until(9040ms)
+  expect player.color_of("Blind in 5 s") is :red
+
+  player.play_until(14s)
+  expect player.sees("Blind in 0 s") and player.round().phase is :blind_came_down
+}
