@@ -28,7 +28,6 @@ pub type App {
   // The one that's on the list's last line.
   pub readonly street_window: Window,
   pub readonly best_times: BestTimes,
-  pub has_unsaved_times: Bool = false,
   pub metronome: Metronome,
 }
   // Nothing that the game does loses a best time, or makes one worse.

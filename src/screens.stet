@@ -64,7 +64,7 @@ const menu_keys: [(Str, Str)] = [
   ("Q", "quit"),
 ]
 
-pub fn draw(app: App, palette: ColorSupport) -> Frame {
+pub fn draw(app: App, palette: ColorSupport, last_save_failed: Bool) -> Frame {
   // A round's picture goes on the screen once, and then nothing is written in any of its rows.
   claim before Frame.put_frame(_, _, row, inside) {
     if app.screen is not :menu(_) {
@@ -99,7 +99,7 @@ pub fn draw(app: App, palette: ColorSupport) -> Frame {
     :practice(practice) => draw_practice(edit frame, practice, app.best_times, palette)
   }
 
-  if app.has_unsaved_times {
+  if last_save_failed {
     frame.put(21, frame_top, " Your best times couldn't be saved. ", bad)
   }
 

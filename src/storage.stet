@@ -44,14 +44,14 @@ pub fn load(folder: Path) -> BestTimes {
 
 // Another game may have saved since this one loaded, so each window keeps the better of its times.
 // Nothing is written if the file has these times already, or better ones.
-pub fn save(folder: Path, times: BestTimes, is_retry: Bool = false) {
+pub fn save(folder: Path, times: BestTimes, last_save_failed: Bool = false) {
   // The file only changes by an update, which takes turns with other games and is never half done.
   claim never uses files except [load, io.sync, io.make_private_folders, io.update]
 
   if times.by_window.is_empty() { return }
   if load(folder).covers(times) {
     // The save that failed may have put them there, and then not reached the disk.
-    if is_retry { io.sync(folder) }
+    if last_save_failed { io.sync(folder) }
     return
   }
 

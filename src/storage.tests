@@ -55,7 +55,7 @@ test "a save that succeeds outlasts a power loss, even the first" {
 test "a retry that succeeds outlasts a power loss, wherever the first try failed" {
   times = times_of([("Kitchen", 5s)])
   Fs.failing_changes = [each(0..12)]
-  save("state", times) catch _ { save("state", times, is_retry: true) }
+  save("state", times) catch _ { save("state", times, last_save_failed: true) }
   Disk.restart(each(0..9))
   expect load("state") == times
 }

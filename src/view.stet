@@ -43,7 +43,12 @@ table round_command(key: Key) -> Command? {
 
 // This runs several times for each key or timer, so what it does outside a handler has to be safe
 // to repeat. Returns whether it's handling a key that quits or suspends the program.
-pub fn show(edit app: App, palette: ColorSupport, is_escape_alone: Bool) -> Bool {
+pub fn show(
+  edit app: App,
+  palette: ColorSupport,
+  last_save_failed: Bool,
+  is_escape_alone: Bool,
+) -> Bool {
   // App's own claim covers its methods, but not replacing the whole of it.
   claim every title, best in old app.best_times.by_window {
     app.best_times.matches_or_beats(title, best)
@@ -75,7 +80,7 @@ pub fn show(edit app: App, palette: ColorSupport, is_escape_alone: Bool) -> Bool
       frame.put_frame(
         (columns - screens.columns) / 2,
         (rows - screens.rows) / 2,
-        screens.draw(app, palette),
+        screens.draw(app, palette, last_save_failed),
       )
     })
 

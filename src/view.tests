@@ -13,7 +13,7 @@ const left = "\x1b[D"
 const escape = "\x1b"
 const ctrl_z = "\x1a"
 
-type Player { app: App, session: ui.Session }
+type Player { app: App, session: ui.Session, last_save_failed: Bool = false }
 
 fn Player.new(saved: [(Text, Duration)] = []) -> Player {
   app = App(BestTimes { by_window: Map.of_pairs(saved) })
@@ -37,7 +37,7 @@ fn Player.round(self) -> round.Round { @app.screen.shown_round() else panic("the
 
 fn Player.frame(edit self) -> tui.Frame {
   @session.render((edit provider) => with ui.View = edit provider {
-    _ = show(edit @app, :true_color, is_escape_alone: true)
+    _ = show(edit @app, :true_color, @last_save_failed, is_escape_alone: true)
   })
 }
 
@@ -404,7 +404,7 @@ test "just the supporting cells are dark, from a round's start until the blind e
 test "no message covers the window, at any size of terminal" {
   var player = Player.in_kitchen()
   player.session.resize(each((78, 24), (81, 25), (200, 60)))
-  player.app.has_unsaved_times = true
+  player.last_save_failed = true
   player.press(up)
   player.wait(1)
   player.press("p")
@@ -984,7 +984,7 @@ test "V, Esc and the next window forget the moment too" {
 test "T is shown all through practice, clear of the other messages, and in no other round" {
   var player = Player.watching("2", 4s)
   player.session.resize((78, 24))
-  player.app.has_unsaved_times = true
+  player.last_save_failed = true
   for keys in ["t", "p", "p", "p"] {
     player.press(keys)
     player.wait(10)
