@@ -10,9 +10,11 @@ import server/scenarios {
 }
 import ./grid
 import ./pane { Pane }
-import ./round { Move }
 import ./search
-import ./street
+import ./typing {
+  Room, ctrl_c, ctrl_z, down, enter, escape, key_for, keys_to_choose, left, right, up,
+  window_called, with_alt,
+}
 import ./windows
 
 const saved_folder = "/home/player/.local/state/interference"
@@ -46,8 +48,8 @@ fn start_game() -> HostProcess {
 // This starts from the menu or from an earlier round, and takes 4.72 s after the delay.
 fn win_kitchen(game: HostProcess, delay: Duration = 0s) {
   for (keys, time) in [
-    ("r\r\x1b[B", delay + 10ms),
-    ("\x1b[C", 1040ms),
+    ("r{enter}{down}", delay + 10ms),
+    (right, 1040ms),
     ("d".repeat(10), 1200ms),
     ("d".repeat(6), 1200ms),
     ("a".repeat(24), 1400ms),
@@ -60,7 +62,7 @@ fn win_kitchen(game: HostProcess, delay: Duration = 0s) {
 }
 
 fn quit(game: HostProcess) -> Int? {
-  press(game, "\x1b", "choose")
+  press(game, escape, "choose")
   game.type_text("q")
   game.wait_for_exit(5s)
 }
@@ -71,7 +73,7 @@ test "a best time is there in the next game, even after a kill" with scenarios {
     win_kitchen(first)
     first.signal(:kill)
     expect read_file(saved_file) == kitchen_in(4720)
-    press(start_game(), "\r", "Best 4.72 s")
+    press(start_game(), enter, "Best 4.72 s")
   })
 }
 
@@ -90,17 +92,6 @@ test "every new best time is saved at once, and not only a game's first" with sc
   })
 }
 
-table key_for(move: Move) -> Str {
-  :head(:left)     => "\x1b[D"
-  :head(:still)    => "\x1b[B"
-  :head(:right)    => "\x1b[C"
-  :hop             => " "
-  :slide(:back)    => "a"
-  :slide(:forward) => "d"
-  :turn(:back)     => "s"
-  :turn(:forward)  => "w"
-}
-
 test "typing four keys a second wins each window in turn, and saves its time" with scenarios {
   set_time_limit(120s)
   wins = windows.all.map(window => search.find_a_win(window) else panic("no win was found"))
@@ -108,7 +99,7 @@ test "typing four keys a second wins each window in turn, and saves its time" wi
     game = start_game()
     var entries = List<Text>()
     for win in wins {
-      game.type_text("\r")
+      game.type_text(enter)
       for index, move in win.moves {
         game.type_text(key_for(move))
 
@@ -129,7 +120,7 @@ test "watching Kitchen ends in its par whatever I tap, and leaves my best time" 
     game = start_game()
     press(game, "v", "Watching")
     for _ in 0..20 {
-      game.type_text("d\x1b[D")
+      game.type_text("d{left}")
       _ = tasks.sleep(500ms)
     }
 
@@ -140,7 +131,7 @@ test "watching Kitchen ends in its par whatever I tap, and leaves my best time" 
     expect screen.contains("Par is 10.56 s. Press R to try it yourself.")
     expect screen.contains("Jam 4/4") and screen.contains("Time 10.56 s")
 
-    press(game, "\x1b", "Kitchen         {best.pad_start(7)}    10.56 s")
+    press(game, escape, "Kitchen         {best.pad_start(7)}    10.56 s")
     game.type_text("q")
     expect game.wait_for_exit(5s) == 0 and read_file(saved_file) == saved
   })
@@ -158,8 +149,8 @@ fn type_par_run(game: HostProcess, window: windows.Window) {
 test "copying the run that I watched wins in exactly its par, and earns a star" with scenarios {
   on_machine(() => {
     (game, other) = (start_game(), start_game())
-    press(other, "999", "No. 999               -    11.20 s")
-    press(game, "999v", "Watching")
+    press(other, keys_to_choose("No. 999"), "No. 999               -    11.20 s")
+    press(game, keys_to_choose("No. 999") + "v", "Watching")
     _ = tasks.sleep(12s)
     press(game, "", "Par is 11.20 s. Press R to try it yourself.")
     expect read_file(saved_file) is none
@@ -168,12 +159,12 @@ test "copying the run that I watched wins in exactly its par, and earns a star" 
     _ = tasks.sleep(1s)
     expect screen_of(game).text().contains("Time 0.00 s")
 
-    type_par_run(game, street.window(999))
+    type_par_run(game, window_called("No. 999"))
     press(game, "", "All the jam in 11.20 s, your best time!")
     expect read_file(saved_file) == `{"milliseconds":{"No. 999":11200}}`
 
-    press(game, "\r", "Kitchen")
-    press(game, "\x1b", "No. 999         11.20 s ★  11.20 s")
+    press(game, enter, "Kitchen")
+    press(game, escape, "No. 999         11.20 s ★  11.20 s")
     press(other, "", "No. 999         11.20 s ★  11.20 s")
   })
 }
@@ -182,13 +173,13 @@ test "typing each par run wins the house, and goes on to the street" with scenar
   set_time_limit(120s)
   on_machine(() => {
     game = start_game()
-    for window in windows.all + [street.window(1)] {
-      press(game, "\r", window.hint)
+    for window in windows.all + [window_called("No. 1")] {
+      press(game, enter, window.hint)
       type_par_run(game, window)
       press(game, "", "All the jam in {window.par.time.float_seconds().to_fixed(2)} s")
     }
 
-    press(game, "\x1b", "choose")
+    press(game, escape, "choose")
     expect screen_of(game).text().count("★") == 8
     press(start_game(), "", "No. 2 ")
   })
@@ -197,9 +188,9 @@ test "typing each par run wins the house, and goes on to the street" with scenar
 test "a run comes back paused after Ctrl-Z, and then ends in exactly its par" with scenarios {
   on_machine(() => {
     game = start_game()
-    game.type_text("12v")
+    game.type_text(keys_to_choose("No. 12") + "v")
     _ = tasks.sleep(2040ms)
-    game.type_text("\x1a")
+    game.type_text(ctrl_z)
     _ = tasks.sleep(5s)
     paused = screen_of(game)
     expect ["No. 12", "Watching", "Paused", "Time 2.00 s"].all(text => paused.text().contains(text))
@@ -218,11 +209,11 @@ test "a run comes back paused after Ctrl-Z, and then ends in exactly its par" wi
 test "a round that I take over waits through Ctrl-Z, and falls alike each time" with scenarios {
   on_machine(() => {
     game = start_game()
-    game.type_text("2v")
+    game.type_text(keys_to_choose("No. 2") + "v")
     _ = tasks.sleep(4040ms)
     for _ in 0..2 {
       press(game, "t", "Your turn. Any move carries on.")
-      game.type_text("\x1a")
+      game.type_text(ctrl_z)
       _ = tasks.sleep(5s)
       screen = screen_of(game).text()
       expect ["Your turn", "Jam 2/9", "Time 4.00 s"].all(text => screen.contains(text))
@@ -242,7 +233,7 @@ test "finishing a par run for it saves no time and earns no star" with scenarios
     _ = tasks.sleep(10520ms)
     press(game, "t", "Time 10.48 s")
     press(game, "a", "All the jam in 10.48 s, as practice.")
-    press(game, "\x1b", "Kitchen         {best.pad_start(7)}    10.56 s")
+    press(game, escape, "Kitchen         {best.pad_start(7)}    10.56 s")
     game.type_text("q")
     expect game.wait_for_exit(5s) == 0 and read_file(saved_file) == saved
   })
@@ -291,7 +282,7 @@ test "games that take turns agree on the best time" (turns: Turns) with scenario
       screen = screen_of(game).text()
       expect screen.contains(shown) and screen.contains("your best time!") == (time == best)
       expect read_file(saved_file) == kitchen_in(best.ms())
-      press(other, "r\r", shown)
+      press(other, "r{enter}", shown)
     }
   })
 }
@@ -338,7 +329,7 @@ test "a failed save is tried again at Ctrl-C or a signal" with scenarios {
     press(game, "", "couldn't be saved")
 
     main_host().edit_disk(disk => { disk.free_bytes = 1 << 20 })
-    if signal is some(kind) { game.signal(kind) } else { game.type_text("\x03") }
+    if signal is some(kind) { game.signal(kind) } else { game.type_text(ctrl_c) }
     expect game.wait_for_exit(5s) is not none
     expect read_file(saved_file) == kitchen_in(4720)
   })
@@ -352,7 +343,7 @@ test "a failed save is tried again at Ctrl-Z" with scenarios {
     press(game, "", "couldn't be saved")
 
     main_host().edit_disk(disk => { disk.free_bytes = 1 << 20 })
-    game.type_text("\x1a")
+    game.type_text(ctrl_z)
     expect becomes_true(5s, () => not screen_of(game).text().contains("couldn't be saved"))
     expect read_file(saved_file) == kitchen_in(4720)
   })
@@ -372,7 +363,7 @@ test "a best time is put back in a file that an older copy has replaced" with sc
   (copied, best) = each((30_000, 10_560), (9000, 9000))
   on_machine(() => {
     game = start_game()
-    game.type_text("\r")
+    game.type_text(enter)
     type_par_run(game, windows.kitchen)
     press(game, "", "All the jam in 10.56 s")
     write_file(saved_file, `{"milliseconds":{"Kitchen":` + "{copied}" + `,"Attic":20000}}`)
@@ -394,8 +385,8 @@ table WayOut | exit_code: Int {
 fn WayOut.end(self, game: HostProcess) -> Int? {
   match self {
     :q => game.type_text("q")
-    :escape => game.type_text("\x1b")
-    :ctrl_c => game.type_text("\x03")
+    :escape => game.type_text(escape)
+    :ctrl_c => game.type_text(ctrl_c)
     :sigterm => game.signal(:term)
     :sighup => game.signal(:hup)
   }
@@ -500,11 +491,11 @@ test "whatever becomes of the file, each time shown ends up there, or the game s
       match happening {
         :win => {
           win_kitchen(game)
-          press(game, "\x1b", "choose")
+          press(game, escape, "choose")
         }
         :look_at_list => _ = tasks.sleep(1100ms)
         :suspend => {
-          game.type_text("\x1a")
+          game.type_text(ctrl_z)
           _ = tasks.sleep(2s)  // It reads no keys for about a second.
         }
         :file_becomes(contents) => match contents.as_text() {
@@ -546,15 +537,15 @@ test "a damaged file of times is named, and left alone" with scenarios {
 
 // Times are saved by title, so a window that's renamed would lose its time.
 test "each window shows the time that an earlier game saved for it" with scenarios {
-  titles = ["Kitchen", "Pantry", "Nursery", "Landing", "Bathroom", "Attic", "Skylight"]
+  titles = Room.all.map(room => room.title)
   on_machine(() => {
     entries = List.filled_by(titles.size, index => "\"{titles[index]}\":{index + 1}000")
     write_file(saved_file, `{"milliseconds":{` + entries.join(",") + "}}")
     game = start_game()
     for index in 0..titles.size {
-      press(game, "\r", "Best {index + 1}.00 s")
-      press(game, "\x1b", "choose")
-      game.type_text("\x1b[B")
+      press(game, enter, "Best {index + 1}.00 s")
+      press(game, escape, "choose")
+      game.type_text(down)
     }
   })
 }
@@ -684,16 +675,16 @@ test "a linked folder works, and so does a link within the folder" with scenario
 test "a game with no win saves nothing" with scenarios {
   on_machine(() => {
     game = start_game()
-    press(game, "\r" + "a".repeat(16), "The gnat fell")
+    press(game, enter + "a".repeat(16), "The gnat fell")
     expect quit(game) == 0 and read_file(saved_file) is none
   })
 }
 
 test "pausing after every move doesn't hold the clock back" with scenarios {
-  pause = each("p", "\x1a")
+  pause = each("p", ctrl_z)
   on_machine(() => {
     game = start_game()
-    game.type_text("\r")
+    game.type_text(enter)
     for key in "da".repeat(10).chars {
       game.type_text("{key}")
       _ = tasks.sleep(62ms)
@@ -710,11 +701,11 @@ test "a round comes back paused after Ctrl-Z, even with keys typed behind it" wi
   typed_behind = each("", "d", "p")
   on_machine(() => {
     game = start_game()
-    press(game, "\x1b[B".repeat(4) + "\r", "Jam 0/8")
-    game.type_text("\x1b[C")
+    press(game, keys_to_choose("Bathroom") + enter, "Jam 0/8")
+    game.type_text(right)
     _ = tasks.sleep(100ms)
     for _ in 0..2 {
-      game.type_text("\x1a{typed_behind}")
+      game.type_text("{ctrl_z}{typed_behind}")
       _ = tasks.sleep(10s)
       screen = screen_of(game).text()
       expect screen.contains("Time 0.08 s") and screen.contains("Paused. Any move carries on.")
@@ -738,8 +729,8 @@ fn gnat_on(game: HostProcess) -> grid.Cell? {
 test "Alt-D doesn't throw a round away" with scenarios {
   on_machine(() => {
     game = start_game()
-    press(game, "\r\x1b[C", "Jam 1/4")
-    game.type_text("\x1bd\x1bd")
+    press(game, "{enter}{right}", "Jam 1/4")
+    game.type_text(with_alt("d").repeat(2))
     expect game.wait_for_exit(1s) is none
     expect screen_of(game).text().contains("Jam 1/4")
   })
@@ -749,9 +740,9 @@ test "no key does anything with Alt, in the menu or in a round" with scenarios {
   is_in_round = each(false, true)
   on_machine(() => {
     game = start_game()
-    if is_in_round { press(game, "\r", "Jam 0/4") }
-    for key in "abcdefghijklmnopqrstuvwxyzADWS0123456789 \t\r".chars {
-      game.type_text("\x1b{key}")
+    if is_in_round { press(game, enter, "Jam 0/4") }
+    for key in "abcdefghijklmnopqrstuvwxyzADWS0123456789 \t{enter}".chars {
+      game.type_text(with_alt("{key}"))
       expect game.wait_for_exit(100ms) is none
     }
 
@@ -762,16 +753,16 @@ test "no key does anything with Alt, in the menu or in a round" with scenarios {
 // With no gap, this is what a terminal sends for Alt-Esc.
 fn press_escape_twice(game: HostProcess, gap: Duration) {
   if gap == 0s {
-    game.type_text("\x1b\x1b")
+    game.type_text(with_alt(escape))
   } else {
-    game.type_text("\x1b")
+    game.type_text(escape)
     _ = tasks.sleep(gap)
-    game.type_text("\x1b")
+    game.type_text(escape)
   }
 }
 
 test "Alt-Esc or two quick presses of Esc don't leave a round, a run or practice" with scenarios {
-  keys = each("\rp", "v", "vtp")
+  keys = each("{enter}p", "v", "vtp")
   on_machine(() => {
     game = start_game()
     game.type_text(keys)
@@ -781,7 +772,7 @@ test "Alt-Esc or two quick presses of Esc don't leave a round, a run or practice
     }
 
     expect screen_of(game).text().contains("Time 1.20 s")
-    press(game, "\x1b", "choose")
+    press(game, escape, "choose")
     expect game.wait_for_exit(1s) is none
   })
 }
@@ -795,7 +786,7 @@ test "on the list they only end a number, and a lone Esc still quits" with scena
     expect game.wait_for_exit(1s) is none
 
     press(game, "1", "ж No. 1 ")
-    game.type_text("\x1b")
+    game.type_text(escape)
     expect game.wait_for_exit(55ms) == 0
   })
 }
@@ -803,14 +794,30 @@ test "on the list they only end a number, and a lone Esc still quits" with scena
 // Each is sent behind an Esc. These are the keys that leave or quit, and those that could begin or
 // end an escape sequence.
 const keys_for_alt: [Str] = [
-  "\x1b", "q", "r", "v", "\r", "\x03", "\x1a", "\x1b[A", "\x1bOA", "[1;3A", "[27;3u", "\x1b[E", "[",
-  "O", "]", "P", "\\", "é",
+  escape,
+  "q",
+  "r",
+  "v",
+  enter,
+  ctrl_c,
+  ctrl_z,
+  up,
+  "{escape}OA",
+  "[1;3A",
+  "[27;3u",
+  "{escape}[E",
+  "[",
+  "O",
+  "]",
+  "P",
+  "\\",
+  "é",
 ]
 
 // The keys get there from the list, and leave the clock stopped.
 table Place | keys: Str {
   list      | ""
-  round     | "\r"
+  round     | enter
   run       | "vp"
   practice  | "vt"
 }
@@ -826,11 +833,11 @@ fn expect_to_stay(place: Place, type_into: fn(HostProcess)) {
     expect game.wait_for_exit(100ms) is none
     if place is not :list {
       expect screen_of(game).text() == before
-      game.type_text("\x1b")
+      game.type_text(escape)
       expect game.wait_for_exit(55ms) is none and screen_of(game).text().contains("choose")
     }
 
-    game.type_text("\x1b")
+    game.type_text(escape)
     expect game.wait_for_exit(55ms) == 0
   })
 }
@@ -841,9 +848,9 @@ test "no two keys with Alt leave or quit, however close together" with scenarios
   expect_to_stay(place, game => {
     for first in keys_for_alt {
       for second in keys_for_alt {
-        game.type_text("\x1b{first}")
+        game.type_text(with_alt(first))
         if gap > 0s { _ = tasks.sleep(gap) }
-        game.type_text("\x1b{second}")
+        game.type_text(with_alt(second))
         expect game.wait_for_exit(60ms) is none
       }
     }
@@ -855,10 +862,10 @@ type QuickGaps = List<QuickGap> where 1 <= it.size <= 8
 
 test "nor does Esc while it's held down" (place: Place, gaps: QuickGaps) with scenarios {
   expect_to_stay(place, game => {
-    game.type_text("\x1b")
+    game.type_text(escape)
     for gap in gaps {
       _ = tasks.sleep(1ms * gap)
-      game.type_text("\x1b")
+      game.type_text(escape)
     }
   })
 }
@@ -866,7 +873,7 @@ test "nor does Esc while it's held down" (place: Place, gaps: QuickGaps) with sc
 test "Ctrl-C isn't a success" with scenarios {
   on_machine(() => {
     game = start_game()
-    game.type_text("\x03")
+    game.type_text(ctrl_c)
     expect game.wait_for_exit(5s) == 130
   })
 }
@@ -899,18 +906,18 @@ test "every kind of terminal shows just the supporting cells as dark" with scena
   on_machine([setting], () => {
     game = start_game()
     for window in windows.all {
-      press(game, "\r", window.hint)
+      press(game, enter, window.hint)
       expect_picture_of(game, Pane { moire: window.moire })
-      game.type_text("\x1b")
+      game.type_text(escape)
       press(game, "", "choose")
-      game.type_text("\x1b[B")
+      game.type_text(down)
     }
 
     // Go back to Skylight, and wait there for the blind.
-    game.type_text("\x1b[A\r\x1b[B")
+    game.type_text("{up}{enter}{down}")
     _ = tasks.sleep(14s)
     press(game, "", "The blind came down")
-    expect_picture_of(game, Pane { moire: windows.all[6].moire, blind_rows: 2 })
+    expect_picture_of(game, Pane { moire: window_called("Skylight").moire, blind_rows: 2 })
   })
 }
 
@@ -918,7 +925,7 @@ test "every kind of terminal shows just the supporting cells as dark" with scena
 test "the terminal keeps up with the bands, late into a round" with scenarios {
   on_machine(["COLORTERM=truecolor"], () => {
     game = start_game()
-    game.type_text("\r")
+    game.type_text(enter)
     var moire = windows.kitchen.moire
     for _ in 0..4 {
       game.type_text("dds")
@@ -952,7 +959,7 @@ test "a time for a window that doesn't exist isn't shown, and stays in the file"
     game = start_game()
     expect not screen_of(game).text().contains("Cellar")
 
-    game.type_text("\r")
+    game.type_text(enter)
     type_par_run(game, windows.kitchen)
     press(game, "", "All the jam in 10.56 s")
     expect read_file(saved_file) == `{"milliseconds":{"Kitchen":10560,"Cellar":5000}}`
@@ -964,7 +971,7 @@ test "a win that ties my best time is called the best, and writes nothing" with 
   on_machine(() => {
     write_file(saved_file, saved)
     game = start_game()
-    game.type_text("\r")
+    game.type_text(enter)
     type_par_run(game, windows.kitchen)
     press(game, "", "All the jam in 10.56 s, your best time!")
     expect WayOut.ctrl_c.end(game) == 130 and read_file(saved_file) == saved
@@ -978,7 +985,7 @@ test "on a terminal that's too small, Enter, Q and Esc do nothing, and Ctrl-C qu
     game = start_command("", has_terminal: true)
     game.resize(77, 24)
     press(game, "", request)
-    for key in ["\r", "q", "\x1b"] {
+    for key in [enter, "q", escape] {
       game.type_text(key)
       expect game.wait_for_exit(1s) is none
     }

@@ -3,15 +3,11 @@ import ./best_times { BestTimes }
 import ./grid
 import ./par
 import ./round
-import ./street
+import ./typing {
+  Presses, Room, backspace, ctrl_a, ctrl_z, down, enter, escape, keys_to_choose, left, right, up,
+  window_called, with_alt,
+}
 import ./windows
-
-const up = "\x1b[A"
-const down = "\x1b[B"
-const right = "\x1b[C"
-const left = "\x1b[D"
-const escape = "\x1b"
-const ctrl_z = "\x1a"
 
 type Player { app: App, session: ui.Session, last_save_failed: Bool = false }
 
@@ -20,16 +16,9 @@ fn Player.new(saved: [(Text, Duration)] = []) -> Player {
   Player { app, session: ui.Session.new((80, 24)) }
 }
 
-fn Player.in_kitchen() -> Player {
-  var player = Player()
-  player.press("\r")
-  player
-}
-
 fn Player.in_window(title: Str) -> Player {
-  index = windows.all.find_where(window => window.title == title) else panic("no such window")
   var player = Player()
-  player.press(down.repeat(index) + "\r")
+  player.press(keys_to_choose(title) + enter)
   player
 }
 
@@ -70,13 +59,13 @@ fn Player.let_pass(edit self, time: Duration) {
 }
 
 test "a round shows its jam, its clocks and its keys" {
-  var player = Player.in_kitchen()
+  var player = Player.in_window("Kitchen")
   player.wait(5)
   expect player.sees(each("Kitchen", "Jam 0/4", "Time 0.00 s", "Blind in 43 s", "R retry  Esc"))
 }
 
 test "the arrows walk the gnat and stop it" {
-  var player = Player.in_kitchen()
+  var player = Player.in_window("Kitchen")
   player.press(right)
   player.wait(12)
   player.press(left)
@@ -88,7 +77,7 @@ test "the arrows walk the gnat and stop it" {
 }
 
 test "up and space both hop" {
-  var player = Player.in_kitchen()
+  var player = Player.in_window("Kitchen")
   player.press(each(up, " "))
   player.wait(3)
   expect player.round().gnat.cell.row == 7
@@ -151,7 +140,7 @@ test "a gnat that hops off the top of a ramp isn't swept along it" {
 }
 
 test "the letters move the front mesh, even with Caps Lock on" {
-  var player = Player.in_kitchen()
+  var player = Player.in_window("Kitchen")
   player.press(each("dddawws", "DDDAWWS"))
   front = player.round().pane.moire.front
   expect front.offset == 140 and front.angle == 11
@@ -159,7 +148,7 @@ test "the letters move the front mesh, even with Caps Lock on" {
 }
 
 test "A undoes D, down to each cell's color" {
-  var player = Player.in_kitchen()
+  var player = Player.in_window("Kitchen")
   before = player.frame().runs()
   player.press("ddddd")
   expect player.frame().runs() != before
@@ -169,7 +158,7 @@ test "A undoes D, down to each cell's color" {
 }
 
 test "after a fall, R starts the window afresh" {
-  var player = Player.in_kitchen()
+  var player = Player.in_window("Kitchen")
   before = player.frame().runs()
   player.press("a".repeat(16))
   player.wait(3)
@@ -180,7 +169,7 @@ test "after a fall, R starts the window afresh" {
 }
 
 test "P stops the clock" {
-  var player = Player.in_kitchen()
+  var player = Player.in_window("Kitchen")
   player.press(up)
   player.wait(5)
   player.press("p")
@@ -189,7 +178,7 @@ test "P stops the clock" {
 }
 
 test "a terminal that's too small pauses the round" {
-  var player = Player.in_kitchen()
+  var player = Player.in_window("Kitchen")
   player.press(up)
   player.wait(5)
   player.session.resize(each((77, 24), (80, 23)))
@@ -207,7 +196,7 @@ data Spell { milliseconds: UpToATick, ended_by: Interruption }
 type Spells = List<Spell> where it.size <= 8
 
 test "the clock shows the whole ticks that were played, however that's split up" (spells: Spells) {
-  var player = Player.in_kitchen(), played = 0s
+  var player = Player.in_window("Kitchen"), played = 0s
   for spell in spells {
     player.press(down)
     player.let_pass(1ms * spell.milliseconds)
@@ -238,7 +227,7 @@ test "the clock shows the whole ticks that were played, however that's split up"
 }
 
 test "the parts of a tick on each side of Ctrl-Z add up" {
-  var player = Player.in_kitchen()
+  var player = Player.in_window("Kitchen")
   for time in [3ms, 77ms] {
     player.press(down)
     player.let_pass(time)
@@ -258,13 +247,12 @@ test "the menu lists every window, in front of bands that drift" {
 }
 
 test "each window can be chosen, and its whole hint fits" {
-  index = each(0..windows.all.size)
-  var player = Player()
-  player.press(down.repeat(index) + "\r")
-  expect player.sees(windows.all[index].hint)
+  title = each(Room.all).title
+  var player = Player.in_window(title)
+  expect player.sees(window_called(title).hint)
 
   player.press(escape)
-  expect player.sees("ж {windows.all[index].title}")
+  expect player.sees("ж {title}")
 }
 
 test "above the first window is the street's line, and above that the last of the house" {
@@ -276,7 +264,7 @@ test "above the first window is the street's line, and above that the last of th
 }
 
 test "Q quits from the menu, but not from a round" {
-  var player = Player.in_kitchen()
+  var player = Player.in_window("Kitchen")
   player.press("q")
   expect not player.session.has_quit()
 
@@ -288,7 +276,7 @@ test "Q quits from the menu, but not from a round" {
 // This takes 59 ticks, which is 4.72 s.
 fn Player.win_kitchen(edit self) {
   for (keys, ticks) in [
-    ("{right}", 13),
+    (right, 13),
     ("d".repeat(10), 15),
     ("d".repeat(6), 15),
     ("a".repeat(24), 16),
@@ -299,17 +287,17 @@ fn Player.win_kitchen(edit self) {
 }
 
 test "Enter goes on to the next window, but only after a win" {
-  var player = Player.in_kitchen()
-  player.press("\r")
+  var player = Player.in_window("Kitchen")
+  player.press(enter)
   player.win_kitchen()
   expect player.sees("All the jam in 4.72 s")
 
-  player.press("\r")
+  player.press(enter)
   expect player.sees("Pantry") and player.sees("Jam 0/6")
 }
 
 test "Ctrl-Z leaves the menu and a finished round as they were" {
-  var player = Player.in_kitchen()
+  var player = Player.in_window("Kitchen")
   player.win_kitchen()
   player.press(each("", escape))
   before = player.frame().runs()
@@ -318,7 +306,7 @@ test "Ctrl-Z leaves the menu and a finished round as they were" {
 }
 
 test "a faster win sets the best time, and a slower one or a fall doesn't" {
-  var player = Player.in_kitchen()
+  var player = Player.in_window("Kitchen")
   expect player.sees("Best -")
 
   for (delay, message, best) in [
@@ -343,13 +331,13 @@ test "a round and the list show the par beside the best time, in 78 columns" {
   player.session.resize((78, 24))
   expect player.sees("Skylight        12.72 s    12.64 s")
 
-  player.press(up + up + "\r")
+  player.press(keys_to_choose("Skylight") + enter)
   expect player.sees("Jam 0/10  Time 0.00 s   Blind in 14 s  Best 12.72 s  Par 12.64 s")
 }
 
 test "the list stars a best time that's at or under par" {
   (over_par, has_star) = each((-80ms, true), (0s, true), (80ms, false))
-  var player = Player([("Pantry", windows.all[1].par.time + over_par)])
+  var player = Player([("Pantry", window_called("Pantry").par.time + over_par)])
   expect player.line_with("Pantry").contains("★") == has_star
   expect player.frame().text().count("★") == if has_star { 1 } else { 0 }
 }
@@ -384,8 +372,7 @@ fn shade_of(glyph: Char, style: tui.Style) -> u8 {
 }
 
 test "just the supporting cells are dark, from a round's start until the blind ends it" {
-  var player = Player()
-  player.press(down.repeat(each(0..windows.all.size)) + "\r")
+  var player = Player.in_window(each(Room.all).title)
 
   // Each of these takes about a second, and no window lasts for a minute.
   for _ in 0..60 {
@@ -402,7 +389,7 @@ test "just the supporting cells are dark, from a round's start until the blind e
 }
 
 test "no message covers the window, at any size of terminal" {
-  var player = Player.in_kitchen()
+  var player = Player.in_window("Kitchen")
   player.session.resize(each((78, 24), (81, 25), (200, 60)))
   player.last_save_failed = true
   player.press(up)
@@ -422,24 +409,10 @@ test "no message covers the window, at any size of terminal" {
   player.expect_true_picture()
 }
 
-table Press     | keys: Str {
-  walk_left     | "\x1b[D"
-  walk_right    | "\x1b[C"
-  hop           | " "
-  slide_back    | "a"
-  slide_forward | "d"
-  turn_back     | "s"
-  turn_forward  | "w"
-  pause         | "p"
-}
-
-type Presses = List<Press> where it.size <= 24
-
-test "just the supporting cells are dark, whatever is pressed" (window: u8, presses: Presses) {
-  var player = Player()
-  player.press(down.repeat(window % windows.all.size) + "\r")
+test "just the supporting cells are dark, whatever is pressed" (room: Room, presses: Presses) {
+  var player = Player.in_window(room.title)
   for pressed in presses {
-    player.press(pressed.keys)
+    player.press(pressed.key)
     player.wait(1)
   }
 
@@ -447,13 +420,12 @@ test "just the supporting cells are dark, whatever is pressed" (window: u8, pres
 }
 
 test "Ctrl-Z pauses a running round as P does, and changes no other" (
-  window: u8,
+  room: Room,
   presses: Presses,
 ) {
-  var player = Player()
-  player.press(down.repeat(window % windows.all.size) + "\r")
+  var player = Player.in_window(room.title)
   for pressed in presses {
-    player.press(pressed.keys)
+    player.press(pressed.key)
     player.wait(1)
   }
 
@@ -474,7 +446,7 @@ fn Player.lit_key(edit self) -> Text {
 }
 
 test "V shows each key on the tick that the run presses it, below a true picture" {
-  window = windows.all[each(0, 4)]
+  window = window_called(each("Kitchen", "Bathroom"))
   var player = Player.in_window(window.title), keys = List<Text>()
   player.press("v")
   for tick in 0..=window.par.time / 80ms {
@@ -495,8 +467,13 @@ test "V starts from the beginning, on the list and at any point in a round or a 
   fresh.press("v")
   fresh.wait(1)
 
-  (keys, ticks) =
-    each(("\r", 0), ("\r{right}", 15), ("\r{right}p", 1), ("\r{"a".repeat(16)}", 3), ("v", 9))
+  (keys, ticks) = each(
+    (enter, 0),
+    ("{enter}{right}", 15),
+    ("{enter}{right}p", 1),
+    ("{enter}{"a".repeat(16)}", 3),
+    ("v", 9),
+  )
   var player = Player()
   player.press(keys)
   player.wait(ticks)
@@ -514,7 +491,7 @@ test "R or Enter leaves a run for my own round in that window, and Esc for the l
   before = player.frame().runs()
   player.press("v")
   for _ in 0..each(4, 120) { player.app.tick() }
-  key = each("r", "\r", escape)
+  key = each("r", enter, escape)
   player.press(key)
   player.wait(2)
   expect if key == escape { player.sees("ж Pantry") } else { player.frame().runs() == before }
@@ -545,13 +522,12 @@ test "P, Ctrl-Z and a small terminal pause a run, and only P resumes it" {
 }
 
 test "whatever is pressed during a run, it ends in its par and sets no time" (
-  window: u8,
+  room: Room,
   presses: Presses,
 ) {
-  var player = Player()
-  player.press(down.repeat(window % windows.all.size) + "v")
+  var player = Player.watching(room.title, 0s)
   for pressed in presses {
-    player.press(pressed.keys)
+    player.press(pressed.key)
     player.wait(1)
   }
 
@@ -564,7 +540,7 @@ test "whatever is pressed during a run, it ends in its par and sets no time" (
 test "each screen shows the keys for watching, in 78 columns" {
   (keys, shown) = each(
     ("", "←→ 0-9 street number  Enter play  V watch par  Q quit"),
-    ("\r", " V watch "),
+    (enter, " V watch "),
     ("v", "P pause  V watch again  R Enter play  Esc windows"),
   )
   var player = Player()
@@ -597,7 +573,7 @@ test "the arrows step along the street and wrap around, but only on its line" {
     expect player.sees("ж No. {number} ")
   }
 
-  player.press(down + "\r")
+  player.press(down + enter)
   player.press(escape)
   expect player.sees("ж Kitchen") and player.sees("  No. 2 ")
 }
@@ -624,10 +600,10 @@ test "digits choose a street window" {
 }
 
 test "a digit goes to the street's line from any other, unless it's a 0" {
-  line = each(0..windows.all.size)
+  title = each(Room.all).title
   var player = Player()
-  player.press(down.repeat(line) + "0")
-  expect player.sees("ж {windows.all[line].title}")
+  player.press(keys_to_choose(title) + "0")
+  expect player.sees("ж {title}")
 
   player.press("7")
   expect player.sees("ж No. 7 ")
@@ -637,7 +613,7 @@ test "any other key ends a number, even one that does nothing else" {
   var player = Player()
   for keys in [
     "4",
-    each("x", "\t", "\x7f", "\x01", "\x1b5", up + down, "\r{escape}", "v{escape}"),
+    each("x", "\t", backspace, ctrl_a, with_alt("5"), up + down, "{enter}{escape}", "v{escape}"),
     "2",
   ] {
     player.press(keys)
@@ -648,7 +624,7 @@ test "any other key ends a number, even one that does nothing else" {
 
 test "digits do nothing in a round or a run" {
   var player = Player()
-  player.press(each("\r", "v"))
+  player.press(each(enter, "v"))
   before = player.frame().runs()
   player.press("417")
   expect player.frame().runs() == before
@@ -658,23 +634,22 @@ test "digits do nothing in a round or a run" {
 }
 
 test "a street window's countdown adds its highest drop's rows to the blind's wait" {
-  var player = Player()
-  player.press("143\r")
+  var player = Player.in_window("No. 143")
   expect player.round().jam.map(drop => Int(drop.row)).min() == 2
   expect player.sees("Par 8.40 s") and player.sees("Blind in 20 s")
 }
 
 test "a number gives the same window and run, however it's reached" {
   var direct = Player(), roundabout = Player([("No. 1", 9s)])
-  direct.press("417\r")
-  for keys in ["9\r", up + up + "\r"] {
+  direct.press("417{enter}")
+  for keys in ["9{enter}", up + up + enter] {
     roundabout.press(keys)
     roundabout.copy_par_run()
     roundabout.press(escape)
   }
 
   expect roundabout.sees("ж Attic")
-  roundabout.press("416{right}\r")
+  roundabout.press("416{right}{enter}")
   expect direct.sees("No. 417") and direct.frame().runs() == roundabout.frame().runs()
 
   direct.press("v")
@@ -703,9 +678,9 @@ test "Enter after a win goes from Skylight to No. 1, on by number, and from No. 
     (up + left, "Kitchen", "No. 999"),
   )
   var player = Player()
-  player.press(keys + "\r")
+  player.press(keys + enter)
   player.copy_par_run()
-  player.press("\r")
+  player.press(enter)
   expect player.round().window.title == next and player.sees("Time 0.00 s")
 
   player.press(escape)
@@ -713,20 +688,18 @@ test "Enter after a win goes from Skylight to No. 1, on by number, and from No. 
 }
 
 test "a street window shows its hint, and a true picture" {
-  var player = Player()
+  title = each("No. 1", "No. 2", "No. 3")
+  var player = Player.in_window(title)
   player.session.resize((78, 24))
-  steps = each(0..3)
-  player.press(up + right.repeat(steps) + "\r")
-  expect player.sees(street.window(steps + 1).hint)
+  expect player.sees(window_called(title).hint)
   player.expect_true_picture()
 }
 
 const your_turn = "Your turn. Any move carries on."
 
-// The keys choose a window on the list.
-fn Player.watching(keys: Str, time: Duration) -> Player {
+fn Player.watching(title: Str, time: Duration) -> Player {
   var player = Player()
-  player.press(keys + "v")
+  player.press(keys_to_choose(title) + "v")
   player.play_until(time)
   player
 }
@@ -744,7 +717,7 @@ fn Player.expect_to_see(edit self, texts: [Str]) {
 }
 
 test "T hands me the window as it stands, and the run presses no more" {
-  var player = Player.watching("", 2s)
+  var player = Player.watching("Kitchen", 2s)
   watched = player.frame().runs()
   player.press(each("t", "T", "pt"))
   handed = player.frame().runs()
@@ -764,7 +737,7 @@ test "T hands me the window as it stands, and the run presses no more" {
 }
 
 test "a gnat that I take over in the middle of a hop finishes it" {
-  var player = Player.watching(down.repeat(4), 80ms)
+  var player = Player.watching("Bathroom", 80ms)
   player.press("t")
   player.expect_gnat_at(9, 13)
 
@@ -776,17 +749,17 @@ test "a gnat that I take over in the middle of a hop finishes it" {
 }
 
 test "taking over at the very start keeps the run's first key" {
-  var player = Player.watching("", 0s)
+  var player = Player.watching("Kitchen", 0s)
   player.press("t")
   player.expect_to_see(["Time 0.00 s", your_turn])
   expect player.round().gnat.heading is :right
 }
 
 test "any move or P starts the clock after T, and a later pause is an ordinary one" {
-  var player = Player.watching("", 2s)
+  var player = Player.watching("Kitchen", 2s)
   player.press("t")
   player.suspend_and_resume()
-  player.press("\rx4")
+  player.press("{enter}x4")
   expect player.sees(your_turn)
 
   player.press(each(left, right, up, down, " ", "a", "d", "w", "s", "p"))
@@ -798,8 +771,8 @@ test "any move or P starts the clock after T, and a later pause is an ordinary o
 }
 
 test "T does nothing in a round that I started from the beginning" {
-  var player = Player.in_kitchen()
-  player.press(each("", right, right + "p", "a".repeat(16), "vtr", "v\r"))
+  var player = Player.in_window("Kitchen")
+  player.press(each("", right, right + "p", "a".repeat(16), "vtr", "v{enter}"))
   player.wait(3)
   before = (player.round(), player.frame().runs())
   player.press("t")
@@ -807,7 +780,7 @@ test "T does nothing in a round that I started from the beginning" {
 }
 
 test "T does nothing once the run has ended, and on the list it only ends a number" {
-  var player = Player.watching("12", 10480ms)
+  var player = Player.watching("No. 12", 10480ms)
   before = player.frame().runs()
   player.press("t")
   expect player.frame().runs() == before
@@ -818,7 +791,7 @@ test "T does nothing once the run has ended, and on the list it only ends a numb
 }
 
 test "T is shown while a run is going or paused, and not once it has ended" {
-  var player = Player.watching("", 10480ms)
+  var player = Player.watching("Kitchen", 10480ms)
   player.session.resize((78, 24))
   for _ in 0..2 {
     expect player.sees("T take over  P pause  V watch again  R Enter play  Esc windows")
@@ -842,13 +815,13 @@ test "a win after T is only practice, whatever my best time, and Enter goes on" 
   player.press("a")
   expect player.sees("All the jam in 10.56 s, as practice. Press Enter for the next window.")
 
-  player.press("\r")
+  player.press(enter)
   player.expect_to_see(["Pantry", "Time 0.00 s"])
   expect player.app.best_times == BestTimes { by_window: Map.of_pairs(saved) }
 }
 
 test "T again goes back to the moment at which I took over" {
-  var player = Player.watching("", 2s)
+  var player = Player.watching("Kitchen", 2s)
   player.press("pt")
   handed = player.frame().runs()
   player.press(down + "d")
@@ -866,7 +839,7 @@ test "T again goes back to the moment at which I took over" {
 }
 
 test "going back after a fall puts the jam back, as often as I like" {
-  var player = Player.watching("2", 4s)
+  var player = Player.watching("No. 2", 4s)
   for _ in 0..3 {
     player.press("t")
     player.expect_gnat_at(32, 2)
@@ -880,7 +853,7 @@ test "going back after a fall puts the jam back, as often as I like" {
 }
 
 test "going back after the blind raises it again" {
-  var player = Player.watching(down.repeat(6), 4s)
+  var player = Player.watching("Skylight", 4s)
   player.press("t")
   player.expect_to_see(["Jam 3/10", "Blind in 10 s"])
 
@@ -894,11 +867,11 @@ test "going back after the blind raises it again" {
 }
 
 test "a loss in practice offers T before R, in 78 columns" {
-  (window, key, time, loss) = each(
-    ("2", "p", 5520ms, "The gnat fell out of the window."),
-    (down.repeat(6), down, 14s, "The blind came down on the jam."),
+  (title, key, time, loss) = each(
+    ("No. 2", "p", 5520ms, "The gnat fell out of the window."),
+    ("Skylight", down, 14s, "The blind came down on the jam."),
   )
-  var player = Player.watching(window, 4s)
+  var player = Player.watching(title, 4s)
   player.session.resize((78, 24))
   player.press("t" + key)
   player.play_until(time)
@@ -913,13 +886,12 @@ test "a loss in my own round offers R" {
 }
 
 test "after any loss, the first key that's offered goes back to where that try began" (
-  window: u8,
+  room: Room,
   taken_over_at: u8?,
   presses: Presses,
 ) {
-  var player = Player()
+  var player = Player.in_window(room.title)
   player.session.resize((78, 24))
-  player.press(down.repeat(window % windows.all.size) + "\r")
   if taken_over_at is some(ticks) {
     player.press("v")
     player.play_until(80ms * (ticks % 107))
@@ -928,7 +900,7 @@ test "after any loss, the first key that's offered goes back to where that try b
 
   began = player.frame().runs()
   for pressed in presses {
-    player.press(pressed.keys)
+    player.press(pressed.key)
     player.wait(1)
   }
 
@@ -942,7 +914,7 @@ test "after any loss, the first key that's offered goes back to where that try b
 }
 
 test "T goes back after a win too" {
-  var player = Player.watching("", 10480ms)
+  var player = Player.watching("Kitchen", 10480ms)
   player.press("t")
   handed = player.frame().runs()
   player.press("a")
@@ -953,7 +925,7 @@ test "T goes back after a win too" {
 }
 
 test "R forgets the moment, and a later T takes a new one" {
-  var player = Player.watching("", 2s)
+  var player = Player.watching("Kitchen", 2s)
   player.press("tr")
   player.expect_to_see(["Time 0.00 s", "Jam 0/4"])
   fresh = player.frame().runs()
@@ -973,8 +945,9 @@ test "R forgets the moment, and a later T takes a new one" {
 }
 
 test "V, Esc and the next window forget the moment too" {
-  (keys, plain_keys) = each(("v", "v"), (escape, ""), ("a\r", down + "\r"))
-  var player = Player.watching("", 10480ms), plain = Player()
+  (keys, plain_keys) =
+    each(("v", "v"), (escape, ""), ("a{enter}", keys_to_choose("Pantry") + enter))
+  var player = Player.watching("Kitchen", 10480ms), plain = Player()
   player.press("t")
   player.press(keys)
   plain.press(plain_keys)
@@ -982,7 +955,7 @@ test "V, Esc and the next window forget the moment too" {
 }
 
 test "T is shown all through practice, clear of the other messages, and in no other round" {
-  var player = Player.watching("2", 4s)
+  var player = Player.watching("No. 2", 4s)
   player.session.resize((78, 24))
   player.last_save_failed = true
   for keys in ["t", "p", "p", "p"] {
@@ -1000,7 +973,7 @@ test "T is shown all through practice, clear of the other messages, and in no ot
 type PartOfATick = Int where 0 <= it < 80
 
 test "the moment is the same whatever I do, down to the part of a tick" (
-  window: u8,
+  room: Room,
   ticks: u8,
   before: PartOfATick,
   since: PartOfATick,
@@ -1008,7 +981,7 @@ test "the moment is the same whatever I do, down to the part of a tick" (
 ) {
   // The shortest run in the house takes 107 ticks.
   time = 80ms * (ticks % 107)
-  var player = Player.watching(down.repeat(window % windows.all.size), time)
+  var player = Player.watching(room.title, time)
   player.let_pass(1ms * before)
   var expected = player.round()
   expected.toggle_pause()
@@ -1025,7 +998,7 @@ test "the moment is the same whatever I do, down to the part of a tick" (
     expect player.round().time == time + 80ms
 
     for pressed in presses {
-      player.press(pressed.keys)
+      player.press(pressed.key)
       player.let_pass(1ms * since)
     }
 
@@ -1034,14 +1007,8 @@ test "the moment is the same whatever I do, down to the part of a tick" (
 }
 
 test "the rest of a run's keys win in its par, wherever I take over" {
-  window = each(windows.all + [street.window(999)])
-  keys = if window.number is some(number) {
-    "{number}"
-  } else {
-    down.repeat(windows.all.find(window) else panic("no such window"))
-  }
-
-  var watcher = Player.watching(keys, 0s)
+  window = each(windows.all + [window_called("No. 999")])
+  var watcher = Player.watching(window.title, 0s)
   while watcher.app.is_playing() {
     var app = copy watcher.app, tick = watcher.round().time / 80ms
     app.apply(:take_over)
@@ -1089,7 +1056,7 @@ fn Player.cells(edit self) -> List<List<(Char, tui.Style)>> {
 }
 
 test "meshes that match make no bands, so the gnat falls out and is no longer drawn" {
-  var player = Player.in_kitchen()
+  var player = Player.in_window("Kitchen")
   player.press("s".repeat(10) + "p")
   expect player.sees("Slide 0.00 mm   Turn +0.0°   The meshes match, so there are no bands")
   cells = player.cells()
