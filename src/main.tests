@@ -12,16 +12,24 @@ import ./grid
 import ./pane { Pane }
 import ./search
 import ./typing {
-  Room, ctrl_c, ctrl_z, down, enter, escape, key_for, keys_to_choose, left, right, up,
-  window_called, with_alt,
+  Room, ctrl_c, ctrl_z, down, enter, escape, key_for, keys_to_choose, kitchen_fall, kitchen_win,
+  left, right, up, window_called, with_alt,
 }
 import ./windows
 
 const saved_folder = "/home/player/.local/state/interference"
 const saved_file = "/home/player/.local/state/interference/best-times.json"
 
-// Returns the file that has just this time for the kitchen.
-fn kitchen_in(milliseconds: Int) -> Text { `{"milliseconds":{"Kitchen":` + "{milliseconds}}}" }
+// Returns the file that has these times in milliseconds, exactly as the game writes it.
+fn file_with(times: List<(Text, Int)>) -> Text {
+  entries = times.map(((title, milliseconds)) => "\"{title}\":{milliseconds}")
+  `{"milliseconds":{` + entries.join(",") + "}}"
+}
+
+fn kitchen_in(milliseconds: Int) -> Text { file_with([("Kitchen", milliseconds)]) }
+
+// The game writes no spaces, so a file that still has these hasn't been written again.
+fn spaced_out(file: Str) -> Text { file.replace(":", ": ") }
 
 fn on_machine(settings: [Str] = [], scene: fn()) {
   scenarios.run(main, autostart: false, settings: ["HOME=/home/player"] + settings, scene)
@@ -33,32 +41,45 @@ fn screen_of(game: HostProcess) -> tui.Frame {
   emulator.frame(0)
 }
 
+fn shows(game: HostProcess, text: Str) -> Bool { screen_of(game).text().contains(text) }
+
+fn wait_for(game: HostProcess, text: Str) { expect becomes_true(5s, () => shows(game, text)) }
+
 // Types the keys, and waits for the screen to show the text.
 fn press(game: HostProcess, keys: Str, expected: Str) {
   game.type_text(keys)
-  expect becomes_true(5s, () => screen_of(game).text().contains(expected))
+  wait_for(game, expected)
+}
+
+fn start_game_with_failed_save(delay: Duration = 0s) -> HostProcess {
+  game = start_game()
+  main_host().edit_disk(disk => { disk.free_bytes = 0 })
+  win_kitchen(game, delay)
+  wait_for(game, "couldn't be saved")
+  game
+}
+
+fn make_room_on_disk() {
+  main_host().edit_disk(disk => { disk.free_bytes = 1 << 20 })
 }
 
 fn start_game() -> HostProcess {
   game = start_command("", has_terminal: true)
-  press(game, "", "RIDING THE INTERFERENCE")
+  wait_for(game, "RIDING THE INTERFERENCE")
   game
 }
 
-// This starts from the menu or from an earlier round, and takes 4.72 s after the delay.
+// This starts from the list or from an earlier round, and takes 4.72 s after the delay.
 fn win_kitchen(game: HostProcess, delay: Duration = 0s) {
-  for (keys, time) in [
-    ("r{enter}{down}", delay + 10ms),
-    (right, 1040ms),
-    ("d".repeat(10), 1200ms),
-    ("d".repeat(6), 1200ms),
-    ("a".repeat(24), 1400ms),
-  ] {
+  game.type_text("r" + enter + down)
+  _ = tasks.sleep(delay + 10ms)
+  for (keys, ticks) in kitchen_win {
     game.type_text(keys)
-    _ = tasks.sleep(time)
+    _ = tasks.sleep(80ms * ticks)
   }
 
-  press(game, "", "All the jam")
+  _ = tasks.sleep(120ms)
+  wait_for(game, "All the jam")
 }
 
 fn quit(game: HostProcess) -> Int? {
@@ -97,7 +118,7 @@ test "typing four keys a second wins each window in turn, and saves its time" wi
   wins = windows.all.map(window => search.find_a_win(window) else panic("no win was found"))
   on_machine(() => {
     game = start_game()
-    var entries = List<Text>()
+    var times = List<(Text, Int)>()
     for win in wins {
       game.type_text(enter)
       for index, move in win.moves {
@@ -107,8 +128,8 @@ test "typing four keys a second wins each window in turn, and saves its time" wi
         _ = tasks.sleep(if index == 0 { 280ms } else { 240ms })
       }
 
-      entries.push("\"{win.round.window.title}\":{win.round.time.ms()}")
-      expect read_file(saved_file) == `{"milliseconds":{` + entries.join(",") + "}}"
+      times.push((win.round.window.title, win.round.time.ms()))
+      expect read_file(saved_file) == file_with(times)
     }
   })
 }
@@ -125,7 +146,7 @@ test "watching Kitchen ends in its par whatever I tap, and leaves my best time" 
     }
 
     // The run takes as long as its clock says.
-    expect not screen_of(game).text().contains("Par is")
+    expect not shows(game, "Par is")
     _ = tasks.sleep(700ms)
     screen = screen_of(game).text()
     expect screen.contains("Par is 10.56 s. Press R to try it yourself.")
@@ -152,20 +173,20 @@ test "copying the run that I watched wins in exactly its par, and earns a star" 
     press(other, keys_to_choose("No. 999"), "No. 999               -    11.20 s")
     press(game, keys_to_choose("No. 999") + "v", "Watching")
     _ = tasks.sleep(12s)
-    press(game, "", "Par is 11.20 s. Press R to try it yourself.")
+    wait_for(game, "Par is 11.20 s. Press R to try it yourself.")
     expect read_file(saved_file) is none
 
     press(game, "r", "Jam 0/5")
     _ = tasks.sleep(1s)
-    expect screen_of(game).text().contains("Time 0.00 s")
+    expect shows(game, "Time 0.00 s")
 
     type_par_run(game, window_called("No. 999"))
-    press(game, "", "All the jam in 11.20 s, your best time!")
-    expect read_file(saved_file) == `{"milliseconds":{"No. 999":11200}}`
+    wait_for(game, "All the jam in 11.20 s, your best time!")
+    expect read_file(saved_file) == file_with([("No. 999", 11_200)])
 
     press(game, enter, "Kitchen")
     press(game, escape, "No. 999         11.20 s ★  11.20 s")
-    press(other, "", "No. 999         11.20 s ★  11.20 s")
+    wait_for(other, "No. 999         11.20 s ★  11.20 s")
   })
 }
 
@@ -176,12 +197,12 @@ test "typing each par run wins the house, and goes on to the street" with scenar
     for window in windows.all + [window_called("No. 1")] {
       press(game, enter, window.hint)
       type_par_run(game, window)
-      press(game, "", "All the jam in {window.par.time.float_seconds().to_fixed(2)} s")
+      wait_for(game, "All the jam in {window.par.time.float_seconds().to_fixed(2)} s")
     }
 
     press(game, escape, "choose")
     expect screen_of(game).text().count("★") == 8
-    press(start_game(), "", "No. 2 ")
+    wait_for(start_game(), "No. 2 ")
   })
 }
 
@@ -201,8 +222,8 @@ test "a run comes back paused after Ctrl-Z, and then ends in exactly its par" wi
 
     game.type_text("p")
     _ = tasks.sleep(8s)
-    press(game, "", "Par is 10.48 s.")
-    expect screen_of(game).text().contains("Time 10.48 s") and read_file(saved_file) is none
+    wait_for(game, "Par is 10.48 s.")
+    expect shows(game, "Time 10.48 s") and read_file(saved_file) is none
   })
 }
 
@@ -219,12 +240,12 @@ test "a round that I take over waits through Ctrl-Z, and falls alike each time" 
       expect ["Your turn", "Jam 2/9", "Time 4.00 s"].all(text => screen.contains(text))
 
       press(game, "p", "The gnat fell")
-      expect screen_of(game).text().contains("Jam 3/9   Time 5.52 s")
+      expect shows(game, "Jam 3/9   Time 5.52 s")
     }
   })
 }
 
-test "finishing a par run for it saves no time and earns no star" with scenarios {
+test "a win in practice saves no time and earns no star" with scenarios {
   (saved, best) = each((none, "-"), (some(kitchen_in(30_000)), "30.00 s"))
   on_machine(() => {
     if saved is some(contents) { write_file(saved_file, contents) }
@@ -254,8 +275,8 @@ test "a win that another game has beaten isn't called the best time" with scenar
     (fast, slow) = (start_game(), start_game())
     win_kitchen(fast)
     win_kitchen(slow, delay: 800ms)
-    expect screen_of(slow).text().contains("All the jam in 5.52 s!")
-    expect screen_of(slow).text().contains("Best 4.72 s")
+    expect shows(slow, "All the jam in 5.52 s!")
+    expect shows(slow, "Best 4.72 s")
 
     // Not even for one frame.
     expect not slow.terminal_output().contains("your best time")
@@ -290,12 +311,9 @@ test "games that take turns agree on the best time" (turns: Turns) with scenario
 test "a time that can't be saved is reported, and tried again at the end" with scenarios {
   has_room_later = each(true, false)
   on_machine(() => {
-    game = start_game()
-    main_host().edit_disk(disk => { disk.free_bytes = 0 })
-    win_kitchen(game)
-    press(game, "", "couldn't be saved")
+    game = start_game_with_failed_save()
     if has_room_later {
-      main_host().edit_disk(disk => { disk.free_bytes = 1 << 20 })
+      make_room_on_disk()
       expect quit(game) == 0 and read_file(saved_file) == kitchen_in(4720)
     } else {
       expect quit(game) == 1 and game.terminal_output().contains("can't save the best times")
@@ -305,30 +323,22 @@ test "a time that can't be saved is reported, and tried again at the end" with s
 
 test "a failed save is tried again with the next best time, and not before" with scenarios {
   on_machine(() => {
-    game = start_game()
-    main_host().edit_disk(disk => { disk.free_bytes = 0 })
-    win_kitchen(game, delay: 800ms)
-    press(game, "", "couldn't be saved")
-
-    main_host().edit_disk(disk => { disk.free_bytes = 1 << 20 })
+    game = start_game_with_failed_save(delay: 800ms)
+    make_room_on_disk()
     _ = tasks.sleep(10s)
     expect read_file(saved_file) is none
 
     win_kitchen(game)
     expect read_file(saved_file) == kitchen_in(4720)
-    expect not screen_of(game).text().contains("couldn't be saved")
+    expect not shows(game, "couldn't be saved")
   })
 }
 
 test "a failed save is tried again at Ctrl-C or a signal" with scenarios {
   signal = each(none, some(unix.SignalKind.term), some(unix.SignalKind.hup))
   on_machine(() => {
-    game = start_game()
-    main_host().edit_disk(disk => { disk.free_bytes = 0 })
-    win_kitchen(game)
-    press(game, "", "couldn't be saved")
-
-    main_host().edit_disk(disk => { disk.free_bytes = 1 << 20 })
+    game = start_game_with_failed_save()
+    make_room_on_disk()
     if signal is some(kind) { game.signal(kind) } else { game.type_text(ctrl_c) }
     expect game.wait_for_exit(5s) is not none
     expect read_file(saved_file) == kitchen_in(4720)
@@ -337,14 +347,10 @@ test "a failed save is tried again at Ctrl-C or a signal" with scenarios {
 
 test "a failed save is tried again at Ctrl-Z" with scenarios {
   on_machine(() => {
-    game = start_game()
-    main_host().edit_disk(disk => { disk.free_bytes = 0 })
-    win_kitchen(game)
-    press(game, "", "couldn't be saved")
-
-    main_host().edit_disk(disk => { disk.free_bytes = 1 << 20 })
+    game = start_game_with_failed_save()
+    make_room_on_disk()
     game.type_text(ctrl_z)
-    expect becomes_true(5s, () => not screen_of(game).text().contains("couldn't be saved"))
+    expect becomes_true(5s, () => not shows(game, "couldn't be saved"))
     expect read_file(saved_file) == kitchen_in(4720)
   })
 }
@@ -354,7 +360,7 @@ test "a file that's damaged during a game is left alone" with scenarios {
     game = start_game()
     write_file(saved_file, "shopping list")
     win_kitchen(game)
-    press(game, "", "couldn't be saved")
+    wait_for(game, "couldn't be saved")
     expect quit(game) == 1 and read_file(saved_file) == "shopping list"
   })
 }
@@ -365,10 +371,10 @@ test "a best time is put back in a file that an older copy has replaced" with sc
     game = start_game()
     game.type_text(enter)
     type_par_run(game, windows.kitchen)
-    press(game, "", "All the jam in 10.56 s")
-    write_file(saved_file, `{"milliseconds":{"Kitchen":` + "{copied}" + `,"Attic":20000}}`)
+    wait_for(game, "All the jam in 10.56 s")
+    write_file(saved_file, file_with([("Kitchen", copied), ("Attic", 20_000)]))
     expect quit(game) == 0
-    expect read_file(saved_file) == `{"milliseconds":{"Kitchen":` + "{best}" + `,"Attic":20000}}`
+    expect read_file(saved_file) == file_with([("Kitchen", best), ("Attic", 20_000)])
   })
 }
 
@@ -397,16 +403,17 @@ fn WayOut.end(self, game: HostProcess) -> Int? {
 test "a file that's removed during a game is back at the end" with scenarios {
   way_out = each(WayOut.all)
   on_machine(() => {
-    write_file(saved_file, `{"milliseconds":{"Pantry":15000}}`)
+    write_file(saved_file, file_with([("Pantry", 15_000)]))
     game = start_game()
     remove_file(saved_file)
     expect way_out.end(game) == way_out.exit_code
-    expect read_file(saved_file) == `{"milliseconds":{"Pantry":15000}}`
+    expect read_file(saved_file) == file_with([("Pantry", 15_000)])
   })
 }
 
 test "nothing is written if the file holds every time, or there are none" with scenarios {
-  (way_out, saved) = (each(WayOut.all), each(none, some(`{ "milliseconds": { "Pantry": 15000 } }`)))
+  (way_out, saved) =
+    (each(WayOut.all), each(none, some(spaced_out(file_with([("Pantry", 15_000)])))))
   on_machine(() => {
     if saved is some(contents) { write_file(saved_file, contents) }
     game = start_game()
@@ -444,10 +451,8 @@ fn Contents.as_text(self) -> Text? {
   match self {
     :missing => none
     :junk => "junk"
-    :times(times) => {
-      entries = times.by_window().map((title, time) => "\"{title}\": {time.ms()}")
-      `{ "milliseconds": {` + entries.join(", ") + "} }"
-    }
+    :times(times) =>
+      spaced_out(file_with(times.by_window().map((title, time) => (title, time.ms()))))
   }
 }
 
@@ -526,7 +531,7 @@ test "whatever becomes of the file, each time shown ends up there, or the game s
 }
 
 test "a damaged file of times is named, and left alone" with scenarios {
-  damaged = each("", "shopping list", `{"milliseconds":{"Kitchen":-1}}`)
+  damaged = each("", "shopping list", kitchen_in(-1))
   on_machine(() => {
     write_file(saved_file, damaged)
     result = run_command("")
@@ -539,8 +544,8 @@ test "a damaged file of times is named, and left alone" with scenarios {
 test "each window shows the time that an earlier game saved for it" with scenarios {
   titles = Room.all.map(room => room.title)
   on_machine(() => {
-    entries = List.filled_by(titles.size, index => "\"{titles[index]}\":{index + 1}000")
-    write_file(saved_file, `{"milliseconds":{` + entries.join(",") + "}}")
+    times = List.filled_by(titles.size, index => ("{titles[index]}", 1000 * (index + 1)))
+    write_file(saved_file, file_with(times))
     game = start_game()
     for index in 0..titles.size {
       press(game, enter, "Best {index + 1}.00 s")
@@ -567,7 +572,7 @@ test "a relative XDG_STATE_HOME counts as unset" with scenarios {
     win_kitchen(start_game())
     expect read_file("rel/interference/best-times.json") is none
     expect read_file(saved_file) == kitchen_in(4720)
-    press(start_game(), "", "Kitchen          4.72 s")
+    wait_for(start_game(), "Kitchen          4.72 s")
   })
 }
 
@@ -579,19 +584,12 @@ test "no setting makes the times depend on the folder that the game starts in" w
     write_file("/local/interference/best-times.json", kitchen_in(2000))
     write_file(saved_file, kitchen_in(3000))
     seconds = if state == "/state" { 1 } else if local == "/local" { 2 } else { 3 }
-    press(start_game(), "", "Kitchen          {seconds}.00 s")
+    wait_for(start_game(), "Kitchen          {seconds}.00 s")
   })
 }
 
-test "a file of times that can't be read isn't taken for a missing one" with scenarios {
-  on_machine(() => {
-    write_file("{saved_file}/inside", "a folder is in its place")
-    result = run_command("")
-    expect result.exit_code == 1 and result.stderr.contains("can't read {saved_file}")
-  })
-}
-
-test "a folder in the place of the file is named once" with scenarios {
+test "a folder in the place of the file is named once, and isn't taken for a missing file"
+    with scenarios {
   on_machine(() => {
     write_file("{saved_file}/inside", "")
     result = run_command("")
@@ -666,7 +664,7 @@ test "a linked folder works, and so does a link within the folder" with scenario
     write_file(file, kitchen_in(8400))
     make_link(target, at)
     game = start_game()
-    press(game, "", "Kitchen          8.40 s")
+    wait_for(game, "Kitchen          8.40 s")
     win_kitchen(game)
     expect quit(game) == 0 and read_file(file) == kitchen_in(4720)
   })
@@ -675,7 +673,7 @@ test "a linked folder works, and so does a link within the folder" with scenario
 test "a game with no win saves nothing" with scenarios {
   on_machine(() => {
     game = start_game()
-    press(game, enter + "a".repeat(16), "The gnat fell")
+    press(game, enter + kitchen_fall, "The gnat fell")
     expect quit(game) == 0 and read_file(saved_file) is none
   })
 }
@@ -692,7 +690,7 @@ test "pausing after every move doesn't hold the clock back" with scenarios {
       _ = tasks.sleep(1500ms)
     }
 
-    press(game, "", "Time 1.20 s")
+    wait_for(game, "Time 1.20 s")
   })
 }
 
@@ -732,7 +730,7 @@ test "Alt-D doesn't throw a round away" with scenarios {
     press(game, "{enter}{right}", "Jam 1/4")
     game.type_text(with_alt("d").repeat(2))
     expect game.wait_for_exit(1s) is none
-    expect screen_of(game).text().contains("Jam 1/4")
+    expect shows(game, "Jam 1/4")
   })
 }
 
@@ -746,7 +744,7 @@ test "no key does anything with Alt, in the menu or in a round" with scenarios {
       expect game.wait_for_exit(100ms) is none
     }
 
-    press(game, "", if is_in_round { "Time 0.00 s" } else { "ж Kitchen" })
+    wait_for(game, if is_in_round { "Time 0.00 s" } else { "ж Kitchen" })
   })
 }
 
@@ -771,13 +769,14 @@ test "Alt-Esc or two quick presses of Esc don't leave a round, a run or practice
       expect game.wait_for_exit(400ms) is none
     }
 
-    expect screen_of(game).text().contains("Time 1.20 s")
+    expect shows(game, "Time 1.20 s")
     press(game, escape, "choose")
     expect game.wait_for_exit(1s) is none
   })
 }
 
-test "on the list they only end a number, and a lone Esc still quits" with scenarios {
+test "on the list, Alt-Esc or two quick Escs only end a number, and a lone Esc quits"
+    with scenarios {
   gap = each(0s, 10ms, 30ms)
   on_machine(() => {
     game = start_game()
@@ -834,7 +833,7 @@ fn expect_to_stay(place: Place, type_into: fn(HostProcess)) {
     if place is not :list {
       expect screen_of(game).text() == before
       game.type_text(escape)
-      expect game.wait_for_exit(55ms) is none and screen_of(game).text().contains("choose")
+      expect game.wait_for_exit(55ms) is none and shows(game, "choose")
     }
 
     game.type_text(escape)
@@ -860,7 +859,8 @@ test "no two keys with Alt leave or quit, however close together" with scenarios
 type QuickGap = Int where 0 <= it < 50
 type QuickGaps = List<QuickGap> where 1 <= it.size <= 8
 
-test "nor does Esc while it's held down" (place: Place, gaps: QuickGaps) with scenarios {
+test "Esc doesn't leave or quit while it's held down" (place: Place, gaps: QuickGaps)
+    with scenarios {
   expect_to_stay(place, game => {
     game.type_text(escape)
     for gap in gaps {
@@ -870,7 +870,7 @@ test "nor does Esc while it's held down" (place: Place, gaps: QuickGaps) with sc
   })
 }
 
-test "Ctrl-C isn't a success" with scenarios {
+test "Ctrl-C ends the game with 130" with scenarios {
   on_machine(() => {
     game = start_game()
     game.type_text(ctrl_c)
@@ -878,7 +878,7 @@ test "Ctrl-C isn't a success" with scenarios {
   })
 }
 
-test "it says so if there's no terminal" with scenarios {
+test "with no terminal, the game says so and exits with 1" with scenarios {
   on_machine(() => {
     result = run_command("")
     expect result.exit_code == 1 and result.stderr.contains("can't use the terminal")
@@ -909,14 +909,14 @@ test "every kind of terminal shows just the supporting cells as dark" with scena
       press(game, enter, window.hint)
       expect_picture_of(game, Pane { moire: window.moire })
       game.type_text(escape)
-      press(game, "", "choose")
+      wait_for(game, "choose")
       game.type_text(down)
     }
 
     // Go back to Skylight, and wait there for the blind.
     game.type_text("{up}{enter}{down}")
     _ = tasks.sleep(14s)
-    press(game, "", "The blind came down")
+    wait_for(game, "The blind came down")
     expect_picture_of(game, Pane { moire: window_called("Skylight").moire, blind_rows: 2 })
   })
 }
@@ -934,7 +934,7 @@ test "the terminal keeps up with the bands, late into a round" with scenarios {
       expect_picture_of(game, Pane { moire })
     }
 
-    press(game, "", "Time 36.")
+    wait_for(game, "Time 36.")
   })
 }
 
@@ -955,25 +955,25 @@ fn expect_picture_of(game: HostProcess, pane: Pane) {
 
 test "a time for a window that doesn't exist isn't shown, and stays in the file" with scenarios {
   on_machine(() => {
-    write_file(saved_file, `{"milliseconds":{"Kitchen":30000,"Cellar":5000}}`)
+    write_file(saved_file, file_with([("Kitchen", 30_000), ("Cellar", 5000)]))
     game = start_game()
-    expect not screen_of(game).text().contains("Cellar")
+    expect not shows(game, "Cellar")
 
     game.type_text(enter)
     type_par_run(game, windows.kitchen)
-    press(game, "", "All the jam in 10.56 s")
-    expect read_file(saved_file) == `{"milliseconds":{"Kitchen":10560,"Cellar":5000}}`
+    wait_for(game, "All the jam in 10.56 s")
+    expect read_file(saved_file) == file_with([("Kitchen", 10_560), ("Cellar", 5000)])
   })
 }
 
 test "a win that ties my best time is called the best, and writes nothing" with scenarios {
-  saved = `{ "milliseconds": { "Kitchen": 10560 } }`
+  saved = spaced_out(kitchen_in(10_560))
   on_machine(() => {
     write_file(saved_file, saved)
     game = start_game()
     game.type_text(enter)
     type_par_run(game, windows.kitchen)
-    press(game, "", "All the jam in 10.56 s, your best time!")
+    wait_for(game, "All the jam in 10.56 s, your best time!")
     expect WayOut.ctrl_c.end(game) == 130 and read_file(saved_file) == saved
   })
 }
@@ -984,16 +984,16 @@ test "on a terminal that's too small, Enter, Q and Esc do nothing, and Ctrl-C qu
   on_machine(() => {
     game = start_command("", has_terminal: true)
     game.resize(77, 24)
-    press(game, "", request)
+    wait_for(game, request)
     for key in [enter, "q", escape] {
       game.type_text(key)
       expect game.wait_for_exit(1s) is none
     }
 
     game.resize(78, 24)
-    press(game, "", "ж Kitchen")
+    wait_for(game, "ж Kitchen")
     game.resize(77, 24)
-    press(game, "", request)
+    wait_for(game, request)
     expect WayOut.ctrl_c.end(game) == 130
   })
 }
@@ -1006,7 +1006,7 @@ test "--help prints the usage, and an operand is refused" with scenarios {
   })
 }
 
-test "it won't start with nowhere to keep the times" with scenarios {
+test "the game won't start with nowhere to keep the times" with scenarios {
   scenarios.run(main, autostart: false, () => {
     result = run_command("")
     expect result.exit_code == 2 and result.stderr.contains("HOME: it isn't set")
@@ -1016,6 +1016,6 @@ test "it won't start with nowhere to keep the times" with scenarios {
 test "a relative HOME is used as it's given" with scenarios {
   scenarios.run(main, autostart: false, settings: ["HOME=rel"], () => {
     write_file("rel/.local/state/interference/best-times.json", kitchen_in(8400))
-    press(start_game(), "", "Kitchen          8.40 s")
+    wait_for(start_game(), "Kitchen          8.40 s")
   })
 }

@@ -59,3 +59,14 @@ pub fn window_called(title: Str) -> Window {
   if title.strip_prefix("No. ")?.to_int() is some(number) { return street.window(number) }
   windows.all.first_where(window => window.title == title) else panic("no such window")
 }
+
+// This rides Kitchen's first band out of the bottom, and the gnat falls within three ticks.
+pub const kitchen_fall = "a".repeat(16)
+
+// Each burst of keys, and the ticks that follow it. These make 59 ticks, which is 4.72 s.
+pub const kitchen_win: List<(Text, Size)> = [
+  (right, 13),
+  ("d".repeat(10), 15),
+  ("d".repeat(6), 15),
+  ("a".repeat(24), 16),
+]

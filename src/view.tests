@@ -4,8 +4,8 @@ import ./grid
 import ./par
 import ./round
 import ./typing {
-  Presses, Room, backspace, ctrl_a, ctrl_z, down, enter, escape, keys_to_choose, left, right, up,
-  window_called, with_alt,
+  Presses, Room, backspace, ctrl_a, ctrl_z, down, enter, escape, keys_to_choose, kitchen_fall,
+  kitchen_win, left, right, up, window_called, with_alt,
 }
 import ./windows
 
@@ -160,7 +160,7 @@ test "A undoes D, down to each cell's color" {
 test "after a fall, R starts the window afresh" {
   var player = Player.in_window("Kitchen")
   before = player.frame().runs()
-  player.press("a".repeat(16))
+  player.press(kitchen_fall)
   player.wait(3)
   expect player.sees("The gnat fell")
 
@@ -273,14 +273,9 @@ test "Q quits from the menu, but not from a round" {
   expect player.session.has_quit()
 }
 
-// This takes 59 ticks, which is 4.72 s.
+// This takes 4.72 s.
 fn Player.win_kitchen(edit self) {
-  for (keys, ticks) in [
-    (right, 13),
-    ("d".repeat(10), 15),
-    ("d".repeat(6), 15),
-    ("a".repeat(24), 16),
-  ] {
+  for (keys, ticks) in kitchen_win {
     @press(keys)
     @wait(ticks)
   }
@@ -320,7 +315,7 @@ test "a faster win sets the best time, and a slower one or a fall doesn't" {
     expect player.sees(message) and player.sees(best)
   }
 
-  player.press("r" + "a".repeat(16))
+  player.press("r" + kitchen_fall)
   player.wait(3)
   player.press(escape)
   expect player.sees("Kitchen          4.72 s")
@@ -398,7 +393,7 @@ test "no message covers the window, at any size of terminal" {
   expect player.sees("Paused") and player.sees("couldn't be saved")
   player.expect_true_picture()
 
-  player.press("r" + "a".repeat(16))
+  player.press("r" + kitchen_fall)
   player.wait(3)
   expect player.sees("The gnat fell")
   player.expect_true_picture()
@@ -471,7 +466,7 @@ test "V starts from the beginning, on the list and at any point in a round or a 
     (enter, 0),
     ("{enter}{right}", 15),
     ("{enter}{right}p", 1),
-    ("{enter}{"a".repeat(16)}", 3),
+    (enter + kitchen_fall, 3),
     ("v", 9),
   )
   var player = Player()
@@ -554,7 +549,7 @@ test "the street's line starts at the lowest number with no best time" {
   expect player.sees("  No. 3 ") and player.sees("ж Kitchen         12.00 s")
 }
 
-test "it starts at No. 1 once every number has a best time" {
+test "the street's line starts at No. 1 once every number has a best time" {
   (won, title) = each((998, "No. 999 "), (999, "No. 1 "))
   var player = Player(List.filled_by(won, index => ("No. {index + 1}", 9s)))
   expect player.sees(title)
@@ -609,7 +604,7 @@ test "a digit goes to the street's line from any other, unless it's a 0" {
   expect player.sees("ж No. 7 ")
 }
 
-test "any other key ends a number, even one that does nothing else" {
+test "any key but a digit ends a number, even one that does nothing else" {
   var player = Player()
   for keys in [
     "4",
@@ -772,7 +767,7 @@ test "any move or P starts the clock after T, and a later pause is an ordinary o
 
 test "T does nothing in a round that I started from the beginning" {
   var player = Player.in_window("Kitchen")
-  player.press(each("", right, right + "p", "a".repeat(16), "vtr", "v{enter}"))
+  player.press(each("", right, right + "p", kitchen_fall, "vtr", "v{enter}"))
   player.wait(3)
   before = (player.round(), player.frame().runs())
   player.press("t")
@@ -913,7 +908,7 @@ test "after any loss, the first key that's offered goes back to where that try b
   expect player.frame().runs() == began and advice.trim().ends_with("again.")
 }
 
-test "T goes back after a win too" {
+test "T goes back even after a win" {
   var player = Player.watching("Kitchen", 10480ms)
   player.press("t")
   handed = player.frame().runs()
@@ -924,7 +919,7 @@ test "T goes back after a win too" {
   expect player.frame().runs() == handed
 }
 
-test "R forgets the moment, and a later T takes a new one" {
+test "R forgets the moment of taking over, and a later T takes a new one" {
   var player = Player.watching("Kitchen", 2s)
   player.press("tr")
   player.expect_to_see(["Time 0.00 s", "Jam 0/4"])
@@ -944,7 +939,7 @@ test "R forgets the moment, and a later T takes a new one" {
   player.expect_to_see(["Time 4.00 s", your_turn])
 }
 
-test "V, Esc and the next window forget the moment too" {
+test "V, Esc and the next window forget the moment of taking over" {
   (keys, plain_keys) =
     each(("v", "v"), (escape, ""), ("a{enter}", keys_to_choose("Pantry") + enter))
   var player = Player.watching("Kitchen", 10480ms), plain = Player()
@@ -972,7 +967,7 @@ test "T is shown all through practice, clear of the other messages, and in no ot
 
 type PartOfATick = Int where 0 <= it < 80
 
-test "the moment is the same whatever I do, down to the part of a tick" (
+test "T goes back to the same moment whatever I do, down to the part of a tick" (
   room: Room,
   ticks: u8,
   before: PartOfATick,
