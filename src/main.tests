@@ -8,47 +8,21 @@ import server/scenarios {
   HostProcess, becomes_true, main_host, power_loss, read_file, remove_file, run_command,
   start_command, write_file,
 }
+import ./game {
+  WayOut, file_with, kitchen_in, press, quit, saved_file, saved_folder, screen_of, shows,
+  spaced_out, start_game, type_par_run, wait_for, win_kitchen,
+}
 import ./grid
 import ./pane { Pane }
 import ./search
 import ./typing {
-  Room, ctrl_c, ctrl_z, down, enter, escape, key_for, keys_to_choose, kitchen_fall, kitchen_win,
-  left, right, up, window_called, with_alt,
+  Room, ctrl_c, ctrl_z, down, enter, escape, key_for, keys_to_choose, kitchen_fall, left, right, up,
+  window_called, with_alt,
 }
 import ./windows
 
-const saved_folder = "/home/player/.local/state/interference"
-const saved_file = "/home/player/.local/state/interference/best-times.json"
-
-// Returns the file that has these times in milliseconds, exactly as the game writes it.
-fn file_with(times: List<(Text, Int)>) -> Text {
-  entries = times.map(((title, milliseconds)) => "\"{title}\":{milliseconds}")
-  `{"milliseconds":{` + entries.join(",") + "}}"
-}
-
-fn kitchen_in(milliseconds: Int) -> Text { file_with([("Kitchen", milliseconds)]) }
-
-// The game writes no spaces, so a file that still has these hasn't been written again.
-fn spaced_out(file: Str) -> Text { file.replace(":", ": ") }
-
-fn on_machine(settings: [Str] = [], scene: fn()) {
+pub fn on_machine(settings: [Str] = [], scene: fn()) {
   scenarios.run(main, autostart: false, settings: ["HOME=/home/player"] + settings, scene)
-}
-
-fn screen_of(game: HostProcess) -> tui.Frame {
-  var emulator = tui.Pane.new(80, 24, 0)
-  _ = emulator.push(game.terminal_output().bytes)
-  emulator.frame(0)
-}
-
-fn shows(game: HostProcess, text: Str) -> Bool { screen_of(game).text().contains(text) }
-
-fn wait_for(game: HostProcess, text: Str) { expect becomes_true(5s, () => shows(game, text)) }
-
-// Types the keys, and waits for the screen to show the text.
-fn press(game: HostProcess, keys: Str, expected: Str) {
-  game.type_text(keys)
-  wait_for(game, expected)
 }
 
 fn start_game_with_failed_save(delay: Duration = 0s) -> HostProcess {
@@ -61,31 +35,6 @@ fn start_game_with_failed_save(delay: Duration = 0s) -> HostProcess {
 
 fn make_room_on_disk() {
   main_host().edit_disk(disk => { disk.free_bytes = 1 << 20 })
-}
-
-fn start_game() -> HostProcess {
-  game = start_command("", has_terminal: true)
-  wait_for(game, "RIDING THE INTERFERENCE")
-  game
-}
-
-// This starts from the list or from an earlier round, and takes 4.72 s after the delay.
-fn win_kitchen(game: HostProcess, delay: Duration = 0s) {
-  game.type_text("r" + enter + down)
-  _ = tasks.sleep(delay + 10ms)
-  for (keys, ticks) in kitchen_win {
-    game.type_text(keys)
-    _ = tasks.sleep(80ms * ticks)
-  }
-
-  _ = tasks.sleep(120ms)
-  wait_for(game, "All the jam")
-}
-
-fn quit(game: HostProcess) -> Int? {
-  press(game, escape, "choose")
-  game.type_text("q")
-  game.wait_for_exit(5s)
 }
 
 test "a best time is there in the next game, even after a kill" with scenarios {
@@ -156,15 +105,6 @@ test "watching Kitchen ends in its par whatever I tap, and leaves my best time" 
     game.type_text("q")
     expect game.wait_for_exit(5s) == 0 and read_file(saved_file) == saved
   })
-}
-
-// The first key starts the clock, and the others come halfway between two ticks.
-fn type_par_run(game: HostProcess, window: windows.Window) {
-  began = Clock.monotonic()
-  for index, beat in window.par.run {
-    if beat is some(move) { game.type_text(key_for(move)) }
-    _ = tasks.sleep(280ms + 240ms * index - (Clock.monotonic() - began))
-  }
 }
 
 test "copying the run that I watched wins in exactly its par, and earns a star" with scenarios {
@@ -376,28 +316,6 @@ test "a best time is put back in a file that an older copy has replaced" with sc
     expect quit(game) == 0
     expect read_file(saved_file) == file_with([("Kitchen", best), ("Attic", 20_000)])
   })
-}
-
-// A shell reports a signal as 128 and its number.
-table WayOut | exit_code: Int {
-  q          | 0
-  escape     | 0
-  ctrl_c     | 130
-  sigterm    | 143
-  sighup     | 129
-}
-
-// This starts from the menu, and returns the exit code.
-fn WayOut.end(self, game: HostProcess) -> Int? {
-  match self {
-    :q => game.type_text("q")
-    :escape => game.type_text(escape)
-    :ctrl_c => game.type_text(ctrl_c)
-    :sigterm => game.signal(:term)
-    :sighup => game.signal(:hup)
-  }
-
-  game.wait_for_exit(5s)
 }
 
 test "a file that's removed during a game is back at the end" with scenarios {

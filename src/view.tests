@@ -2,61 +2,12 @@
 import ./best_times { BestTimes }
 import ./grid
 import ./par
-import ./round
+import ./player { Player, shade_of }
 import ./typing {
-  Presses, Room, backspace, ctrl_a, ctrl_z, down, enter, escape, keys_to_choose, kitchen_fall,
-  kitchen_win, left, right, up, window_called, with_alt,
+  Presses, Room, backspace, ctrl_a, ctrl_z, down, enter, escape, keys_to_choose, kitchen_fall, left,
+  right, up, window_called, with_alt,
 }
 import ./windows
-
-type Player { app: App, session: ui.Session, last_save_failed: Bool = false }
-
-fn Player.new(saved: [(Text, Duration)] = []) -> Player {
-  app = App(BestTimes { by_window: Map.of_pairs(saved) })
-  Player { app, session: ui.Session.new((80, 24)) }
-}
-
-fn Player.in_window(title: Str) -> Player {
-  var player = Player()
-  player.press(keys_to_choose(title) + enter)
-  player
-}
-
-fn Player.round(self) -> round.Round { @app.screen.shown_round() else panic("the menu is showing") }
-
-fn Player.frame(edit self) -> tui.Frame {
-  @session.render((edit provider) => with ui.View = edit provider {
-    _ = show(edit @app, :true_color, @last_save_failed, is_escape_alone: true)
-  })
-}
-
-fn Player.sees(edit self, text: Str) -> Bool { @frame().text().contains(text) }
-
-fn Player.line_with(edit self, text: Str) -> Text {
-  screen = @frame().text()
-  "{screen.lines().first_where(line => line.contains(text)) else panic("no line has {text}")}"
-}
-
-fn Player.press(edit self, keys: Str) {
-  @session.send_keys(keys)
-  _ = @frame()
-}
-
-// A Session takes no keys after Ctrl-Z, so this carries on in a new one, at the same time.
-fn Player.suspend_and_resume(edit self) {
-  @press(ctrl_z)
-  @session = ui.Session.new((80, 24))
-  @let_pass(@app.metronome.now)
-}
-
-fn Player.wait(edit self, ticks: Size) {
-  for _ in 0..ticks { @let_pass(round.tick_length) }
-}
-
-fn Player.let_pass(edit self, time: Duration) {
-  @session.advance(time)
-  _ = @frame()
-}
 
 test "a round shows its jam, its clocks and its keys" {
   var player = Player.in_window("Kitchen")
@@ -81,10 +32,6 @@ test "up and space both hop" {
   player.press(each(up, " "))
   player.wait(3)
   expect player.round().gnat.cell.row == 7
-}
-
-fn Player.expect_gnat_at(self, column: grid.Column, row: grid.Row) {
-  expect @round().gnat.cell == grid.Cell(column, row)
 }
 
 fn Player.expect_rest_at(edit self, column: grid.Column, row: grid.Row) {
@@ -273,14 +220,6 @@ test "Q quits from the menu, but not from a round" {
   expect player.session.has_quit()
 }
 
-// This takes 4.72 s.
-fn Player.win_kitchen(edit self) {
-  for (keys, ticks) in kitchen_win {
-    @press(keys)
-    @wait(ticks)
-  }
-}
-
 test "Enter goes on to the next window, but only after a win" {
   var player = Player.in_window("Kitchen")
   player.press(enter)
@@ -335,35 +274,6 @@ test "the list stars a best time that's at or under par" {
   var player = Player([("Pantry", window_called("Pantry").par.time + over_par)])
   expect player.line_with("Pantry").contains("★") == has_star
   expect player.frame().text().count("★") == if has_star { 1 } else { 0 }
-}
-
-// Looks at each cell of the window, on the whole screen as the player sees it.
-fn Player.expect_true_picture(edit self) {
-  (screen, pane) = (@frame(), @round().pane)
-  (left_edge, top) = ((screen.columns - 76) / 2, (screen.rows - 24) / 2 + 2)
-  lines = screen.runs()
-  for row in 0..grid.rows {
-    var seen = "", supporting = ""
-    for run in lines[top + row] {
-      for glyph in run.text.chars { seen.push(shade_of(glyph, run.style)) }
-    }
-
-    for column in 0..grid.columns {
-      supporting.push(if pane.supports(grid.Cell(column, row)) { '#' } else { '.' })
-    }
-
-    expect seen[left_edge..left_edge + grid.columns] == supporting
-  }
-}
-
-// Returns # for dark, a dot for light, and ? for text or any other shade.
-fn shade_of(glyph: Char, style: tui.Style) -> u8 {
-  if style.reverse or not "▓║═/\\─▼●жЖ".contains("{glyph}") { return '?' }
-  match style.background {
-    :rgb(red, green, blue) if max(red, max(green, blue)) < 80 => '#'
-    :rgb(red, green, blue) if min(red, min(green, blue)) > 160 => '.'
-    else => '?'
-  }
 }
 
 test "just the supporting cells are dark, from a round's start until the blind ends it" {
@@ -691,25 +601,6 @@ test "a street window shows its hint, and a true picture" {
 }
 
 const your_turn = "Your turn. Any move carries on."
-
-fn Player.watching(title: Str, time: Duration) -> Player {
-  var player = Player()
-  player.press(keys_to_choose(title) + "v")
-  player.play_until(time)
-  player
-}
-
-// Only the last frame is drawn.
-fn Player.play_until(edit self, time: Duration) {
-  while @app.is_playing() and @round().time < time { @app.tick() }
-  _ = @frame()
-  expect @round().time == time
-}
-
-fn Player.expect_to_see(edit self, texts: [Str]) {
-  screen = @frame().text()
-  for text in texts { expect screen.contains(text) }
-}
 
 test "T hands me the window as it stands, and the run presses no more" {
   var player = Player.watching("Kitchen", 2s)
