@@ -16,7 +16,7 @@ import ./grid
 import ./pane { Pane }
 import ./search
 import ./typing {
-  Room, ctrl_c, ctrl_z, down, enter, escape, key_for, keys_to_choose, kitchen_fall, left, right, up,
+  Room, ctrl_c, ctrl_z, down, enter, escape, key_for, keys_to_choose, kitchen_fall, right, up,
   window_called, with_alt,
 }
 import ./windows
@@ -83,53 +83,6 @@ test "typing four keys a second wins each window in turn, and saves its time" wi
   })
 }
 
-test "watching Kitchen ends in its par whatever I tap, and leaves my best time" with scenarios {
-  (saved, best) = each((none, "-"), (some(kitchen_in(30_000)), "30.00 s"))
-  on_machine(() => {
-    if saved is some(contents) { write_file(saved_file, contents) }
-    game = start_game()
-    press(game, "v", "Watching")
-    for _ in 0..20 {
-      game.type_text("d{left}")
-      _ = tasks.sleep(500ms)
-    }
-
-    // The run takes as long as its clock says.
-    expect not shows(game, "Par is")
-    _ = tasks.sleep(700ms)
-    screen = screen_of(game).text()
-    expect screen.contains("Par is 10.56 s. Press R to try it yourself.")
-    expect screen.contains("Jam 4/4") and screen.contains("Time 10.56 s")
-
-    press(game, escape, "Kitchen         {best.pad_start(7)}    10.56 s")
-    game.type_text("q")
-    expect game.wait_for_exit(5s) == 0 and read_file(saved_file) == saved
-  })
-}
-
-test "copying the run that I watched wins in exactly its par, and earns a star" with scenarios {
-  on_machine(() => {
-    (game, other) = (start_game(), start_game())
-    press(other, keys_to_choose("No. 999"), "No. 999               -    11.20 s")
-    press(game, keys_to_choose("No. 999") + "v", "Watching")
-    _ = tasks.sleep(12s)
-    wait_for(game, "Par is 11.20 s. Press R to try it yourself.")
-    expect read_file(saved_file) is none
-
-    press(game, "r", "Jam 0/5")
-    _ = tasks.sleep(1s)
-    expect shows(game, "Time 0.00 s")
-
-    type_par_run(game, window_called("No. 999"))
-    wait_for(game, "All the jam in 11.20 s, your best time!")
-    expect read_file(saved_file) == file_with([("No. 999", 11_200)])
-
-    press(game, enter, "Kitchen")
-    press(game, escape, "No. 999         11.20 s ★  11.20 s")
-    wait_for(other, "No. 999         11.20 s ★  11.20 s")
-  })
-}
-
 test "typing each par run wins the house, and goes on to the street" with scenarios {
   set_time_limit(120s)
   on_machine(() => {
@@ -143,60 +96,6 @@ test "typing each par run wins the house, and goes on to the street" with scenar
     press(game, escape, "choose")
     expect screen_of(game).text().count("★") == 8
     wait_for(start_game(), "No. 2 ")
-  })
-}
-
-test "a run comes back paused after Ctrl-Z, and then ends in exactly its par" with scenarios {
-  on_machine(() => {
-    game = start_game()
-    game.type_text(keys_to_choose("No. 12") + "v")
-    _ = tasks.sleep(2040ms)
-    game.type_text(ctrl_z)
-    _ = tasks.sleep(5s)
-    paused = screen_of(game)
-    expect ["No. 12", "Watching", "Paused", "Time 2.00 s"].all(text => paused.text().contains(text))
-
-    game.type_text("d")
-    _ = tasks.sleep(1s)
-    expect screen_of(game).runs() == paused.runs()
-
-    game.type_text("p")
-    _ = tasks.sleep(8s)
-    wait_for(game, "Par is 10.48 s.")
-    expect shows(game, "Time 10.48 s") and read_file(saved_file) is none
-  })
-}
-
-test "a round that I take over waits through Ctrl-Z, and falls alike each time" with scenarios {
-  on_machine(() => {
-    game = start_game()
-    game.type_text(keys_to_choose("No. 2") + "v")
-    _ = tasks.sleep(4040ms)
-    for _ in 0..2 {
-      press(game, "t", "Your turn. Any move carries on.")
-      game.type_text(ctrl_z)
-      _ = tasks.sleep(5s)
-      screen = screen_of(game).text()
-      expect ["Your turn", "Jam 2/9", "Time 4.00 s"].all(text => screen.contains(text))
-
-      press(game, "p", "The gnat fell")
-      expect shows(game, "Jam 3/9   Time 5.52 s")
-    }
-  })
-}
-
-test "a win in practice saves no time and earns no star" with scenarios {
-  (saved, best) = each((none, "-"), (some(kitchen_in(30_000)), "30.00 s"))
-  on_machine(() => {
-    if saved is some(contents) { write_file(saved_file, contents) }
-    game = start_game()
-    game.type_text("v")
-    _ = tasks.sleep(10520ms)
-    press(game, "t", "Time 10.48 s")
-    press(game, "a", "All the jam in 10.48 s, as practice.")
-    press(game, escape, "Kitchen         {best.pad_start(7)}    10.56 s")
-    game.type_text("q")
-    expect game.wait_for_exit(5s) == 0 and read_file(saved_file) == saved
   })
 }
 

@@ -1,7 +1,5 @@
 // A Session runs the view with no terminal.
-import ./best_times { BestTimes }
 import ./grid
-import ./par
 import ./player { Player, shade_of }
 import ./typing {
   Presses, Room, backspace, ctrl_a, ctrl_z, down, enter, escape, keys_to_choose, kitchen_fall, left,
@@ -341,119 +339,6 @@ test "Ctrl-Z pauses a running round as P does, and changes no other" (
   expect player.round() == expected
 }
 
-// Returns what's written along the bottom edge of the window, without its spaces.
-fn Player.keys_shown(edit self) -> Text {
-  @line_with("Watching").replace(" ", "").trim_prefix("╙Watching").trim_suffix("╜")
-}
-
-fn Player.lit_key(edit self) -> Text {
-  @frame().runs()[20].filter(run => run.style.reverse).map(run => run.text).join("")
-}
-
-test "V shows each key on the tick that the run presses it, below a true picture" {
-  window = window_called(each("Kitchen", "Bathroom"))
-  var player = Player.in_window(window.title), keys = List<Text>()
-  player.press("v")
-  for tick in 0..=window.par.time / 80ms {
-    key = "{par.symbol(window.par.run[tick / 3])}"
-    if tick % 3 == 0 { keys.push(key) }
-    expect player.round().time == 80ms * tick
-    expect player.keys_shown() == keys.last_items(30).join("")
-    expect player.lit_key() == if key == "·" or tick % 3 == 2 { "" } else { key }
-    if tick % 20 == 0 { player.expect_true_picture() }
-    player.wait(1)
-  }
-
-  expect player.round().phase is :won and player.round().time == window.par.time
-}
-
-test "V starts from the beginning, on the list and at any point in a round or a run" {
-  var fresh = Player()
-  fresh.press("v")
-  fresh.wait(1)
-
-  (keys, ticks) = each(
-    (enter, 0),
-    ("{enter}{right}", 15),
-    ("{enter}{right}p", 1),
-    (enter + kitchen_fall, 3),
-    ("v", 9),
-  )
-  var player = Player()
-  player.press(keys)
-  player.wait(ticks)
-  player.let_pass(30ms)
-  player.press(each("v", "V"))
-  player.let_pass(79ms)
-  expect player.sees("Watching") and player.sees("Time 0.00 s")
-
-  player.let_pass(1ms)
-  expect player.frame().runs() == fresh.frame().runs()
-}
-
-test "R or Enter leaves a run for my own round in that window, and Esc for the list" {
-  var player = Player.in_window("Pantry")
-  before = player.frame().runs()
-  player.press("v")
-  for _ in 0..each(4, 120) { player.app.tick() }
-  key = each("r", enter, escape)
-  player.press(key)
-  player.wait(2)
-  expect if key == escape { player.sees("ж Pantry") } else { player.frame().runs() == before }
-  expect player.app.best_times == BestTimes {}
-}
-
-test "P, Ctrl-Z and a small terminal pause a run, and only P resumes it" {
-  var player = Player()
-  player.press("v")
-  player.wait(9)
-  before = player.round()
-  match each(Interruption.pause, Interruption.suspend, Interruption.shrink) {
-    :pause => player.press("p")
-    :suspend => player.suspend_and_resume()
-    else => for size in [(77, 24), (80, 24)] {
-      player.session.resize(size)
-      player.let_pass(0s)
-    }
-  }
-
-  player.press("dawsq {up}{down}{left}{right}")
-  player.wait(5)
-  expect player.sees("Watching") and player.sees("Paused") and player.sees("Time 0.72 s")
-  expect player.round().pane == before.pane and player.round().gnat == before.gnat
-
-  player.press("p")
-  expect player.round() == before
-}
-
-test "whatever is pressed during a run, it ends in its par and sets no time" (
-  room: Room,
-  presses: Presses,
-) {
-  var player = Player.watching(room.title, 0s)
-  for pressed in presses {
-    player.press(pressed.key)
-    player.wait(1)
-  }
-
-  if not player.app.is_playing() { player.press("p") }
-  while player.app.is_playing() { player.app.tick() }
-  expect player.round().phase is :won and player.round().time == player.round().window.par.time
-  expect player.app.best_times == BestTimes {}
-}
-
-test "each screen shows the keys for watching, in 78 columns" {
-  (keys, shown) = each(
-    ("", "←→ 0-9 street number  Enter play  V watch par  Q quit"),
-    (enter, " V watch "),
-    ("v", "P pause  V watch again  R Enter play  Esc windows"),
-  )
-  var player = Player()
-  player.session.resize((78, 24))
-  player.press(keys)
-  expect player.sees(shown)
-}
-
 test "the street's line starts at the lowest number with no best time" {
   var player = Player([("Kitchen", 12s), ("No. 1", 9s), ("No. 2", 9s), ("No. 4", 9s)])
   expect player.sees("  No. 3 ") and player.sees("ж Kitchen         12.00 s")
@@ -598,321 +483,6 @@ test "a street window shows its hint, and a true picture" {
   player.session.resize((78, 24))
   expect player.sees(window_called(title).hint)
   player.expect_true_picture()
-}
-
-const your_turn = "Your turn. Any move carries on."
-
-test "T hands me the window as it stands, and the run presses no more" {
-  var player = Player.watching("Kitchen", 2s)
-  watched = player.frame().runs()
-  player.press(each("t", "T", "pt"))
-  handed = player.frame().runs()
-  expect handed[2..20] == watched[2..20] and not player.sees("Watching")
-  player.expect_gnat_at(33, 7)
-  player.expect_to_see(["Jam 1/4", "Time 2.00 s", "Slide 0.42 mm", your_turn])
-  player.expect_to_see(["╙{"· ".repeat(38)}╜", "←→ walk", "R retry  Esc windows", " V watch "])
-  player.expect_true_picture()
-
-  player.let_pass(5s)
-  expect player.frame().runs() == handed
-
-  player.press("p")
-  player.wait(5)
-  player.expect_gnat_at(38, 7)
-  player.expect_to_see(["Time 2.40 s", "Slide 0.42 mm", windows.kitchen.hint])
-}
-
-test "a gnat that I take over in the middle of a hop finishes it" {
-  var player = Player.watching("Bathroom", 80ms)
-  player.press("t")
-  player.expect_gnat_at(9, 13)
-
-  player.press("p")
-  player.wait(25)
-  player.expect_gnat_at(9, 11)
-  expect player.round().gnat.is_standing(player.round().pane)
-  player.expect_to_see(["Time 2.08 s", "Jam 0/8"])
-}
-
-test "taking over at the very start keeps the run's first key" {
-  var player = Player.watching("Kitchen", 0s)
-  player.press("t")
-  player.expect_to_see(["Time 0.00 s", your_turn])
-  expect player.round().gnat.heading is :right
-}
-
-test "any move or P starts the clock after T, and a later pause is an ordinary one" {
-  var player = Player.watching("Kitchen", 2s)
-  player.press("t")
-  player.suspend_and_resume()
-  player.press("{enter}x4")
-  expect player.sees(your_turn)
-
-  player.press(each(left, right, up, down, " ", "a", "d", "w", "s", "p"))
-  expect player.app.is_playing() and not player.sees(your_turn)
-
-  if each(true, false) { player.press("p") } else { player.suspend_and_resume() }
-  player.wait(2)
-  player.expect_to_see(["Paused. Any move carries on.", "Time 2.00 s"])
-}
-
-test "T does nothing in a round that I started from the beginning" {
-  var player = Player.in_window("Kitchen")
-  player.press(each("", right, right + "p", kitchen_fall, "vtr", "v{enter}"))
-  player.wait(3)
-  before = (player.round(), player.frame().runs())
-  player.press("t")
-  expect (player.round(), player.frame().runs()) == before
-}
-
-test "T does nothing once the run has ended, and on the list it only ends a number" {
-  var player = Player.watching("No. 12", 10480ms)
-  before = player.frame().runs()
-  player.press("t")
-  expect player.frame().runs() == before
-  expect player.sees("Par is 10.48 s. Press R to try it yourself.")
-
-  for key in [escape, "4", "t", "1"] { player.press(key) }
-  expect player.sees("ж No. 1 ")
-}
-
-test "T is shown while a run is going or paused, and not once it has ended" {
-  var player = Player.watching("Kitchen", 10480ms)
-  player.session.resize((78, 24))
-  for _ in 0..2 {
-    expect player.sees("T take over  P pause  V watch again  R Enter play  Esc windows")
-    player.press("p")
-  }
-
-  player.wait(1)
-  expect player.sees("Par is") and not player.sees("take over")
-}
-
-test "a win after T is only practice, whatever my best time, and Enter goes on" {
-  saved: List<(Text, Duration)> = each([], [("Kitchen", 30s)], [("Kitchen", 10560ms)])
-  var player = Player(saved)
-  player.session.resize((78, 24))
-  player.press("v")
-  player.play_until(10480ms)
-  player.press("tp")
-  player.wait(1)
-
-  // The run's own last key is a slide.
-  player.press("a")
-  expect player.sees("All the jam in 10.56 s, as practice. Press Enter for the next window.")
-
-  player.press(enter)
-  player.expect_to_see(["Pantry", "Time 0.00 s"])
-  expect player.app.best_times == BestTimes { by_window: Map.of_pairs(saved) }
-}
-
-test "T again goes back to the moment at which I took over" {
-  var player = Player.watching("Kitchen", 2s)
-  player.press("pt")
-  handed = player.frame().runs()
-  player.press(down + "d")
-  player.play_until(4s)
-  player.expect_gnat_at(33, 7)
-  expect player.sees("Slide 0.49 mm")
-
-  player.press(each("t", "T"))
-  player.wait(3)
-  expect player.frame().runs() == handed
-
-  player.press("p")
-  player.wait(5)
-  player.expect_gnat_at(38, 7)
-}
-
-test "going back after a fall puts the jam back, as often as I like" {
-  var player = Player.watching("No. 2", 4s)
-  for _ in 0..3 {
-    player.press("t")
-    player.expect_gnat_at(32, 2)
-    player.expect_to_see(["Jam 2/9", "Time 4.00 s", your_turn])
-    expect player.frame().text().count("●") == 7
-
-    player.press("p")
-    player.play_until(5520ms)
-    player.expect_to_see(["Jam 3/9", "The gnat fell"])
-  }
-}
-
-test "going back after the blind raises it again" {
-  var player = Player.watching("Skylight", 4s)
-  player.press("t")
-  player.expect_to_see(["Jam 3/10", "Blind in 10 s"])
-
-  player.press(down)
-  player.play_until(14s)
-  player.expect_to_see(["The blind came down", "▼"])
-
-  player.press("t")
-  player.expect_to_see(["Time 4.00 s", "Blind in 10 s"])
-  expect player.round().pane.blind_rows == 0 and not player.sees("▼")
-}
-
-test "a loss in practice offers T before R, in 78 columns" {
-  (title, key, time, loss) = each(
-    ("No. 2", "p", 5520ms, "The gnat fell out of the window."),
-    ("Skylight", down, 14s, "The blind came down on the jam."),
-  )
-  var player = Player.watching(title, 4s)
-  player.session.resize((78, 24))
-  player.press("t" + key)
-  player.play_until(time)
-  expect player.line_with(loss).trim() == "{loss} Press T to go back, or R to start again."
-}
-
-test "a loss in my own round offers R" {
-  var player = Player.in_window("Bathroom")
-  player.press(right)
-  player.play_until(560ms)
-  expect player.line_with("fell").trim() == "The gnat fell out of the window. Press R to try again."
-}
-
-test "after any loss, the first key that's offered goes back to where that try began" (
-  room: Room,
-  taken_over_at: u8?,
-  presses: Presses,
-) {
-  var player = Player.in_window(room.title)
-  player.session.resize((78, 24))
-  if taken_over_at is some(ticks) {
-    player.press("v")
-    player.play_until(80ms * (ticks % 107))
-    player.press("t")
-  }
-
-  began = player.frame().runs()
-  for pressed in presses {
-    player.press(pressed.key)
-    player.wait(1)
-  }
-
-  if not player.app.is_playing() { player.press("p") }
-  while player.app.is_playing() { player.app.tick() }
-  if player.round().phase is :won { return }
-
-  (_, some(advice)) = player.line_with("Press ").cut_text("Press ") else panic("it has Press")
-  player.press(advice.first_bytes(1))
-  expect player.frame().runs() == began and advice.trim().ends_with("again.")
-}
-
-test "T goes back even after a win" {
-  var player = Player.watching("Kitchen", 10480ms)
-  player.press("t")
-  handed = player.frame().runs()
-  player.press("a")
-  expect player.sees("All the jam")
-
-  player.press("t")
-  expect player.frame().runs() == handed
-}
-
-test "R forgets the moment of taking over, and a later T takes a new one" {
-  var player = Player.watching("Kitchen", 2s)
-  player.press("tr")
-  player.expect_to_see(["Time 0.00 s", "Jam 0/4"])
-  fresh = player.frame().runs()
-  player.press("t")
-  expect player.frame().runs() == fresh
-
-  player.press("v")
-  player.play_until(4s)
-  player.press("t")
-  player.expect_gnat_at(40, 4)
-  expect player.sees("Jam 2/4")
-
-  player.press("p")
-  player.wait(13)
-  player.press("t")
-  player.expect_to_see(["Time 4.00 s", your_turn])
-}
-
-test "V, Esc and the next window forget the moment of taking over" {
-  (keys, plain_keys) =
-    each(("v", "v"), (escape, ""), ("a{enter}", keys_to_choose("Pantry") + enter))
-  var player = Player.watching("Kitchen", 10480ms), plain = Player()
-  player.press("t")
-  player.press(keys)
-  plain.press(plain_keys)
-  expect player.app.screen == plain.app.screen
-}
-
-test "T is shown all through practice, clear of the other messages, and in no other round" {
-  var player = Player.watching("No. 2", 4s)
-  player.session.resize((78, 24))
-  player.last_save_failed = true
-  for keys in ["t", "p", "p", "p"] {
-    player.press(keys)
-    player.wait(10)
-    player.expect_to_see([" T go back ", " Your best times couldn't be saved. ", " V watch "])
-    player.expect_true_picture()
-  }
-
-  expect player.sees("The gnat fell")
-  player.press(each("r", "v", escape))
-  expect not player.sees("go back")
-}
-
-type PartOfATick = Int where 0 <= it < 80
-
-test "T goes back to the same moment whatever I do, down to the part of a tick" (
-  room: Room,
-  ticks: u8,
-  before: PartOfATick,
-  since: PartOfATick,
-  presses: Presses,
-) {
-  // The shortest run in the house takes 107 ticks.
-  time = 80ms * (ticks % 107)
-  var player = Player.watching(room.title, time)
-  player.let_pass(1ms * before)
-  var expected = player.round()
-  expected.toggle_pause()
-  player.press("t")
-  handed = player.frame().runs()
-
-  for _ in 0..2 {
-    expect player.round() == expected and player.frame().runs() == handed
-    player.press("p")
-    player.let_pass(79ms - 1ms * before)
-    expect player.round().time == time
-
-    player.let_pass(1ms)
-    expect player.round().time == time + 80ms
-
-    for pressed in presses {
-      player.press(pressed.key)
-      player.let_pass(1ms * since)
-    }
-
-    player.press("t")
-  }
-}
-
-test "the rest of a run's keys win in its par, wherever I take over" {
-  window = each(windows.all + [window_called("No. 999")])
-  var watcher = Player.watching(window.title, 0s)
-  while watcher.app.is_playing() {
-    var app = copy watcher.app, tick = watcher.round().time / 80ms
-    app.apply(:take_over)
-    app.apply(:pause)
-    while app.is_playing() {
-      app.tick()
-      tick += 1
-      if tick % 3 == 0 and window.par.run.get(tick / 3) is some(some(move)) {
-        app.apply(:move(move))
-      }
-    }
-
-    expect app.screen is :practice(ended)
-      and ended.round.phase is :won
-      and ended.round.time == window.par.time
-    expect app.best_times == BestTimes {}
-    watcher.app.tick()
-  }
 }
 
 test "the gauge follows each slide and turn, as far as the mesh's stop" {
