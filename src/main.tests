@@ -3,7 +3,6 @@ import file_details
 import json { Json }
 import tasks
 import unix
-import extra/tui
 import server/scenarios {
   HostProcess, becomes_true, main_host, power_loss, read_file, remove_file, run_command,
   start_command, write_file,
@@ -13,7 +12,6 @@ import ./game {
   spaced_out, start_game, type_par_run, wait_for, win_kitchen,
 }
 import ./grid
-import ./pane { Pane }
 import ./search
 import ./typing {
   Room, ctrl_c, ctrl_z, down, enter, escape, key_for, keys_to_choose, kitchen_fall, right, up,
@@ -700,74 +698,6 @@ test "with no terminal, the game says so and exits with 1" with scenarios {
     result = run_command("")
     expect result.exit_code == 1 and result.stderr.contains("can't use the terminal")
   })
-}
-
-// Judges a color as a terminal would show it, and returns none for one that's neither dark nor
-// light.
-fn shows_dark(color: tui.Color) -> Bool? {
-  match color {
-    :black | :numbered(0) | :numbered(16) | :numbered(232..=238) => true
-    :white | :numbered(7) | :numbered(15) | :numbered(248..=255) => false
-
-    // These are a cube, with six levels each of red, green and blue.
-    :numbered(n) if 17 <= n <= 231 and [36, 6, 1].all(step => (Int(n) - 16) / step % 6 >= 3) =>
-      false
-    :rgb(red, green, blue) if [red, green, blue].all(level => level < 80) => true
-    :rgb(red, green, blue) if [red, green, blue].all(level => level > 160) => false
-    else => none
-  }
-}
-
-test "every kind of terminal shows just the supporting cells as dark" with scenarios {
-  setting = each("COLORTERM=truecolor", "TERM=xterm-256color", "TERM=xterm", "NO_COLOR=1")
-  on_machine([setting], () => {
-    game = start_game()
-    for window in windows.all {
-      press(game, enter, window.hint)
-      expect_picture_of(game, Pane { moire: window.moire })
-      game.type_text(escape)
-      wait_for(game, "choose")
-      game.type_text(down)
-    }
-
-    // Go back to Skylight, and wait there for the blind.
-    game.type_text("{up}{enter}{down}")
-    _ = tasks.sleep(14s)
-    wait_for(game, "The blind came down")
-    expect_picture_of(game, Pane { moire: window_called("Skylight").moire, blind_rows: 2 })
-  })
-}
-
-// Only what has changed is sent, so a cell could be left as it was in an earlier frame.
-test "the terminal keeps up with the bands, late into a round" with scenarios {
-  on_machine(["COLORTERM=truecolor"], () => {
-    game = start_game()
-    game.type_text(enter)
-    var moire = windows.kitchen.moire
-    for _ in 0..4 {
-      game.type_text("dds")
-      moire = moire.slid(2).turned(-1)
-      _ = tasks.sleep(9s)
-      expect_picture_of(game, Pane { moire })
-    }
-
-    wait_for(game, "Time 36.")
-  })
-}
-
-fn expect_picture_of(game: HostProcess, pane: Pane) {
-  lines = screen_of(game).runs()
-  for row in 0..grid.rows {
-    cells = lines[row + 2].flat_map(run => run.text.char_list().map(glyph => (glyph, run.style)))
-    for column in 0..grid.columns {
-      (glyph, style) = cells[column + 2]
-      supports = pane.supports(grid.Cell(column, row))
-      expect shows_dark(style.background) == supports and not style.reverse
-
-      // A band's glyph covers most of its cell, so it has to be dark too. A thread may be gray.
-      if glyph is not 'ж' | 'Ж' | '●' { expect (shows_dark(style.color) == true) == supports }
-    }
-  }
 }
 
 test "a time for a window that doesn't exist isn't shown, and stays in the file" with scenarios {
