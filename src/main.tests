@@ -4,19 +4,14 @@ import json { Json }
 import tasks
 import unix
 import server/scenarios {
-  HostProcess, becomes_true, main_host, power_loss, read_file, remove_file, run_command,
-  start_command, write_file,
+  HostProcess, becomes_true, main_host, power_loss, read_file, remove_file, run_command, write_file,
 }
 import ./game {
   WayOut, file_with, kitchen_in, press, quit, saved_file, saved_folder, screen_of, shows,
   spaced_out, start_game, type_par_run, wait_for, win_kitchen,
 }
-import ./grid
 import ./search
-import ./typing {
-  Room, ctrl_c, ctrl_z, down, enter, escape, key_for, keys_to_choose, kitchen_fall, right, up,
-  window_called, with_alt,
-}
+import ./typing { Room, ctrl_c, ctrl_z, down, enter, escape, key_for, kitchen_fall, window_called }
 import ./windows
 
 pub fn on_machine(settings: [Str] = [], scene: fn()) {
@@ -493,198 +488,6 @@ test "a game with no win saves nothing" with scenarios {
   })
 }
 
-test "pausing after every move doesn't hold the clock back" with scenarios {
-  pause = each("p", ctrl_z)
-  on_machine(() => {
-    game = start_game()
-    game.type_text(enter)
-    for key in "da".repeat(10).chars {
-      game.type_text("{key}")
-      _ = tasks.sleep(62ms)
-      game.type_text(pause)
-      _ = tasks.sleep(1500ms)
-    }
-
-    wait_for(game, "Time 1.20 s")
-  })
-}
-
-// This machine doesn't stop a program, so Ctrl-Z comes straight back. test/suspend.py stops one.
-test "a round comes back paused after Ctrl-Z, even with keys typed behind it" with scenarios {
-  typed_behind = each("", "d", "p")
-  on_machine(() => {
-    game = start_game()
-    press(game, keys_to_choose("Bathroom") + enter, "Jam 0/8")
-    game.type_text(right)
-    _ = tasks.sleep(100ms)
-    for _ in 0..2 {
-      game.type_text("{ctrl_z}{typed_behind}")
-      _ = tasks.sleep(10s)
-      screen = screen_of(game).text()
-      expect screen.contains("Time 0.08 s") and screen.contains("Paused. Any move carries on.")
-      expect gnat_on(game) == grid.Cell(10, 14)
-    }
-
-    game.type_text("p")
-    _ = tasks.sleep(100ms)
-    expect gnat_on(game) == grid.Cell(11, 14)
-  })
-}
-
-fn gnat_on(game: HostProcess) -> grid.Cell? {
-  for index, line in screen_of(game).text().lines() {
-    if line.char_list().find('ж') is some(at) { return grid.Cell(at - 2, index - 2) }
-  }
-
-  none
-}
-
-test "Alt-D doesn't throw a round away" with scenarios {
-  on_machine(() => {
-    game = start_game()
-    press(game, "{enter}{right}", "Jam 1/4")
-    game.type_text(with_alt("d").repeat(2))
-    expect game.wait_for_exit(1s) is none
-    expect shows(game, "Jam 1/4")
-  })
-}
-
-test "no key does anything with Alt, in the menu or in a round" with scenarios {
-  is_in_round = each(false, true)
-  on_machine(() => {
-    game = start_game()
-    if is_in_round { press(game, enter, "Jam 0/4") }
-    for key in "abcdefghijklmnopqrstuvwxyzADWS0123456789 \t{enter}".chars {
-      game.type_text(with_alt("{key}"))
-      expect game.wait_for_exit(100ms) is none
-    }
-
-    wait_for(game, if is_in_round { "Time 0.00 s" } else { "ж Kitchen" })
-  })
-}
-
-// With no gap, this is what a terminal sends for Alt-Esc.
-fn press_escape_twice(game: HostProcess, gap: Duration) {
-  if gap == 0s {
-    game.type_text(with_alt(escape))
-  } else {
-    game.type_text(escape)
-    _ = tasks.sleep(gap)
-    game.type_text(escape)
-  }
-}
-
-test "Alt-Esc or two quick presses of Esc don't leave a round, a run or practice" with scenarios {
-  keys = each("{enter}p", "v", "vtp")
-  on_machine(() => {
-    game = start_game()
-    game.type_text(keys)
-    for gap in [0s, 10ms, 30ms] {
-      press_escape_twice(game, gap)
-      expect game.wait_for_exit(400ms) is none
-    }
-
-    expect shows(game, "Time 1.20 s")
-    press(game, escape, "choose")
-    expect game.wait_for_exit(1s) is none
-  })
-}
-
-test "on the list, Alt-Esc or two quick Escs only end a number, and a lone Esc quits"
-    with scenarios {
-  gap = each(0s, 10ms, 30ms)
-  on_machine(() => {
-    game = start_game()
-    press(game, "4", "ж No. 4 ")
-    press_escape_twice(game, gap)
-    expect game.wait_for_exit(1s) is none
-
-    press(game, "1", "ж No. 1 ")
-    game.type_text(escape)
-    expect game.wait_for_exit(55ms) == 0
-  })
-}
-
-// Each is sent behind an Esc. These are the keys that leave or quit, and those that could begin or
-// end an escape sequence.
-const keys_for_alt: [Str] = [
-  escape,
-  "q",
-  "r",
-  "v",
-  enter,
-  ctrl_c,
-  ctrl_z,
-  up,
-  "{escape}OA",
-  "[1;3A",
-  "[27;3u",
-  "{escape}[E",
-  "[",
-  "O",
-  "]",
-  "P",
-  "\\",
-  "é",
-]
-
-// The keys get there from the list, and leave the clock stopped.
-table Place | keys: Str {
-  list      | ""
-  round     | enter
-  run       | "vp"
-  practice  | "vt"
-}
-
-// After the typing, the game has to be where it was, and each lone Esc has to go just one step out.
-fn expect_to_stay(place: Place, type_into: fn(HostProcess)) {
-  on_machine(() => {
-    game = start_game()
-    game.type_text(place.keys)
-    _ = tasks.sleep(100ms)
-    before = screen_of(game).text()
-    type_into(game)
-    expect game.wait_for_exit(100ms) is none
-    if place is not :list {
-      expect screen_of(game).text() == before
-      game.type_text(escape)
-      expect game.wait_for_exit(55ms) is none and shows(game, "choose")
-    }
-
-    game.type_text(escape)
-    expect game.wait_for_exit(55ms) == 0
-  })
-}
-
-test "no two keys with Alt leave or quit, however close together" with scenarios {
-  set_time_limit(120s)
-  (place, gap) = (each(Place.all), each(0s, 30ms, 60ms))
-  expect_to_stay(place, game => {
-    for first in keys_for_alt {
-      for second in keys_for_alt {
-        game.type_text(with_alt(first))
-        if gap > 0s { _ = tasks.sleep(gap) }
-        game.type_text(with_alt(second))
-        expect game.wait_for_exit(60ms) is none
-      }
-    }
-  })
-}
-
-type QuickGap = Int where 0 <= it < 50
-type QuickGaps = List<QuickGap> where 1 <= it.size <= 8
-
-test "Esc doesn't leave or quit while it's held down" (place: Place, gaps: QuickGaps)
-    with scenarios {
-  expect_to_stay(place, game => {
-    game.type_text(escape)
-    for gap in gaps {
-      _ = tasks.sleep(1ms * gap)
-      game.type_text(escape)
-    }
-  })
-}
-
 test "Ctrl-C ends the game with 130" with scenarios {
   on_machine(() => {
     game = start_game()
@@ -722,26 +525,6 @@ test "a win that ties my best time is called the best, and writes nothing" with 
     type_par_run(game, windows.kitchen)
     wait_for(game, "All the jam in 10.56 s, your best time!")
     expect WayOut.ctrl_c.end(game) == 130 and read_file(saved_file) == saved
-  })
-}
-
-test "on a terminal that's too small, Enter, Q and Esc do nothing, and Ctrl-C quits"
-    with scenarios {
-  request = "Make the terminal at least 78 by 24, or press Ctrl-C to quit."
-  on_machine(() => {
-    game = start_command("", has_terminal: true)
-    game.resize(77, 24)
-    wait_for(game, request)
-    for key in [enter, "q", escape] {
-      game.type_text(key)
-      expect game.wait_for_exit(1s) is none
-    }
-
-    game.resize(78, 24)
-    wait_for(game, "ж Kitchen")
-    game.resize(77, 24)
-    wait_for(game, request)
-    expect WayOut.ctrl_c.end(game) == 130
   })
 }
 

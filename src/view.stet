@@ -84,7 +84,9 @@ pub fn show(
       )
     })
 
-    ui.intercept_keys(event => event is :key(key, :plain) and press(edit app, ignoring_case(key)))
+    ui.intercept_keys(
+      event => event is :key(key, :plain) and take_key(edit app, ignoring_case(key))
+    )
     if app.screen is :menu(_) and ui.every("drift", drift_period) { app.tick() }
   })
 
@@ -100,7 +102,7 @@ pub fn show(
 fn quits(app: App, key: Key) -> Bool { app.screen is :menu(_) and key is :char('q') | :escape }
 
 // Returns whether the key means anything.
-fn press(edit app: App, key: Key) -> Bool {
+fn take_key(edit app: App, key: Key) -> Bool {
   match app.screen {
     _ if quits(app, key) => ui.quit()
     :menu(_) => app.apply(menu_command(key) else return false)

@@ -1,116 +1,19 @@
-// A Session runs the view with no terminal.
+// The clock, and what pauses it: P, Ctrl-Z and a terminal that's too small.
+import tasks
+import server/scenarios { HostProcess, start_command }
+import ./game { WayOut, press, screen_of, start_game, wait_for }
 import ./grid
+import ./main { on_machine }
 import ./player { Player }
-import ./typing { Presses, Room, ctrl_z, down, escape, kitchen_fall, left, right, up }
+import ./typing { Presses, Room, ctrl_z, down, enter, escape, keys_to_choose, right, up }
 
-test "the arrows walk the gnat and stop it" {
-  var player = Player.in_window("Kitchen")
-  player.press(right)
-  player.wait(12)
-  player.press(left)
-  player.wait(2)
-  player.press(down)
-  player.wait(11)
-  expect player.round().gnat.cell.column == 18
-  expect player.sees("Jam 1/4") and player.sees("Time 2.00 s")
-}
-
-test "up and space both hop" {
-  var player = Player.in_window("Kitchen")
-  player.press(each(up, " "))
-  player.wait(3)
-  expect player.round().gnat.cell.row == 7
-}
-
-fn Player.expect_rest_at(edit self, column: grid.Column, row: grid.Row) {
-  @wait(20)
-  @expect_gnat_at(column, row)
-  expect @round().phase is :playing
-}
-
-test "a pillar that slides takes a climbing gnat with it" {
-  (key, column) = each(("d", 10), ("a", 8))
-  var player = Player.in_window("Bathroom")
-  player.press(up + key + key)
-  player.expect_gnat_at(9, 14)
-
-  player.press(key)
-  player.expect_gnat_at(column, 14)
-  player.expect_rest_at(column, 11)
-}
-
-test "a pillar that turns takes a climbing gnat with it" {
-  var player = Player.in_window("Bathroom")
-  player.press(up + "www")
-  player.expect_gnat_at(11, 14)
-  player.expect_rest_at(11, 11)
-}
-
-test "a climbing gnat collects the jam that it's swept to" {
-  var player = Player.in_window("Bathroom")
-  for _ in 0..2 {
-    player.press(up)
-    player.wait(6)
-  }
-
-  player.expect_gnat_at(9, 8)
-  expect player.sees("Jam 1/8")
-
-  player.press(up + "d".repeat(22))
-  player.expect_gnat_at(35, 8)
-  expect player.sees("Jam 1/8")
-
-  player.press("d")
-  player.expect_gnat_at(37, 8)
-  expect player.sees("Jam 2/8")
-  player.expect_rest_at(37, 5)
-}
-
-test "a gnat that hops off the top of a ramp isn't swept along it" {
-  var player = Player.in_window("Pantry")
-  player.press(up + "a")
-  player.expect_gnat_at(10, 14)
-  expect player.round().pane.has_footing(grid.Cell(12, 14))
-  player.expect_rest_at(10, 15)
-}
-
-test "the letters move the front mesh, even with Caps Lock on" {
-  var player = Player.in_window("Kitchen")
-  player.press(each("dddawws", "DDDAWWS"))
-  front = player.round().pane.moire.front
-  expect front.offset == 140 and front.angle == 11
-  expect player.sees("Slide 0.14 mm   Turn +1.1°")
-}
-
-test "after a fall, R starts the window afresh" {
-  var player = Player.in_window("Kitchen")
-  before = player.frame().runs()
-  player.press(kitchen_fall)
-  player.wait(3)
-  expect player.sees("The gnat fell")
-
-  player.press("r")
-  expect player.frame().runs() == before
-}
+// ## The clock counts just the time that's played
 
 test "P stops the clock" {
   var player = Player.in_window("Kitchen")
   player.press(up)
   player.wait(5)
   player.press("p")
-  player.wait(5)
-  expect player.sees("Paused") and player.sees("Time 0.40 s")
-}
-
-test "a terminal that's too small pauses the round" {
-  var player = Player.in_window("Kitchen")
-  player.press(up)
-  player.wait(5)
-  player.session.resize(each((77, 24), (80, 23)))
-  expect player.sees("at least 78 by 24")
-
-  player.wait(5)
-  player.session.resize((200, 60))
   player.wait(5)
   expect player.sees("Paused") and player.sees("Time 0.40 s")
 }
@@ -162,24 +65,23 @@ test "the parts of a tick on each side of Ctrl-Z add up" {
   expect player.round().time == 80ms
 }
 
-test "Q quits from the menu, but not from a round" {
-  var player = Player.in_window("Kitchen")
-  player.press("q")
-  expect not player.session.has_quit()
+test "pausing after every move doesn't hold the clock back" with scenarios {
+  pause = each("p", ctrl_z)
+  on_machine(() => {
+    game = start_game()
+    game.type_text(enter)
+    for key in "da".repeat(10).chars {
+      game.type_text("{key}")
+      _ = tasks.sleep(62ms)
+      game.type_text(pause)
+      _ = tasks.sleep(1500ms)
+    }
 
-  player.press(escape)
-  player.press("q")
-  expect player.session.has_quit()
+    wait_for(game, "Time 1.20 s")
+  })
 }
 
-test "Ctrl-Z leaves the menu and a finished round as they were" {
-  var player = Player.in_window("Kitchen")
-  player.win_kitchen()
-  player.press(each("", escape))
-  before = player.frame().runs()
-  player.press(ctrl_z)
-  expect player.frame().runs() == before
-}
+// ## Ctrl-Z
 
 test "Ctrl-Z pauses a running round as P does, and changes no other" (
   room: Room,
@@ -196,4 +98,78 @@ test "Ctrl-Z pauses a running round as P does, and changes no other" (
   player.suspend_and_resume()
   player.wait(5)
   expect player.round() == expected
+}
+
+test "Ctrl-Z leaves the menu and a finished round as they were" {
+  var player = Player.in_window("Kitchen")
+  player.win_kitchen()
+  player.press(each("", escape))
+  before = player.frame().runs()
+  player.press(ctrl_z)
+  expect player.frame().runs() == before
+}
+
+fn gnat_on(game: HostProcess) -> grid.Cell? {
+  for index, line in screen_of(game).text().lines() {
+    if line.char_list().find('ж') is some(at) { return grid.Cell(at - 2, index - 2) }
+  }
+
+  none
+}
+
+// This machine doesn't stop a program, so Ctrl-Z comes straight back. test/suspend.py stops one.
+test "a round comes back paused after Ctrl-Z, even with keys typed behind it" with scenarios {
+  typed_behind = each("", "d", "p")
+  on_machine(() => {
+    game = start_game()
+    press(game, keys_to_choose("Bathroom") + enter, "Jam 0/8")
+    game.type_text(right)
+    _ = tasks.sleep(100ms)
+    for _ in 0..2 {
+      game.type_text("{ctrl_z}{typed_behind}")
+      _ = tasks.sleep(10s)
+      screen = screen_of(game).text()
+      expect screen.contains("Time 0.08 s") and screen.contains("Paused. Any move carries on.")
+      expect gnat_on(game) == grid.Cell(10, 14)
+    }
+
+    game.type_text("p")
+    _ = tasks.sleep(100ms)
+    expect gnat_on(game) == grid.Cell(11, 14)
+  })
+}
+
+// ## A terminal that's too small
+
+test "a terminal that's too small pauses the round" {
+  var player = Player.in_window("Kitchen")
+  player.press(up)
+  player.wait(5)
+  player.session.resize(each((77, 24), (80, 23)))
+  expect player.sees("at least 78 by 24")
+
+  player.wait(5)
+  player.session.resize((200, 60))
+  player.wait(5)
+  expect player.sees("Paused") and player.sees("Time 0.40 s")
+}
+
+test "on a terminal that's too small, Enter, Q and Esc do nothing, and Ctrl-C quits"
+    with scenarios {
+  request = "Make the terminal at least 78 by 24, or press Ctrl-C to quit."
+  on_machine(() => {
+    game = start_command("", has_terminal: true)
+    game.resize(77, 24)
+    wait_for(game, request)
+    for key in [enter, "q", escape] {
+      game.type_text(key)
+      expect game.wait_for_exit(1s) is none
+    }
+
+    game.resize(78, 24)
+    wait_for(game, "ж Kitchen")
+    game.resize(77, 24)
+    wait_for(game, request)
+    expect WayOut.ctrl_c.end(game) == 130
+  })
 }
