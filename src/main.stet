@@ -42,13 +42,13 @@ fn run_on_screen(folder: Path, edit state: State) -> ui.Ending {
         SignalSave = saving.PendingTimes() {
       saving.save_at_signal(folder, () => {
         ui.run(edit state, options, (edit draft, edit provider) => with ui.View = edit provider {
-          is_leaving = view.show(
+          action = view.show(
             edit draft.app,
             palette,
             draft.saver.last_save_failed,
             Keyboard.is_escape_alone(),
           )
-          draft.saver.keep_up(folder, edit draft.app, is_leaving)
+          draft.saver.keep_up(folder, edit draft.app, action.is_leaving())
         })
       })
     }
