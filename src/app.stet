@@ -1,14 +1,12 @@
 // The state of the whole game, and what the player can do to it. It knows nothing of the terminal.
 import ./best_times { BestTimes }
-import ./menu { Digit, Menu }
+import ./menu { Menu }
 import ./metronome { Metronome }
 import ./practice { Practice }
 import ./round { Move, Round }
-import ./street
 import ./watch { Watch }
-import ./windows { Window }
 
-pub type Screen = menu(Menu) | round(Round) | watch(Watch) | practice(Practice)
+pub type Screen = menu | round(Round) | watch(Watch) | practice(Practice)
 
 pub type Command =
   | move(Move)
@@ -18,18 +16,16 @@ pub type Command =
   | watch
   | take_over
   | leave
-  | choose(places: Int)
-  | step_along_street(places: Int)
-  | type_digit(Digit)
-  | end_number
+  | on_list(menu.Step)
 
 pub type App {
   pub readonly screen: Screen,
-  // The one that's on the list's last line.
-  pub readonly street_window: Window,
+  pub readonly menu: Menu,
   pub readonly best_times: BestTimes,
   pub metronome: Metronome,
 }
+  claim if @screen.shown_round() is some(round) { round.window == @menu.chosen }
+
   // Nothing that the game does loses a best time, or makes one worse.
   claim every method {
     every title, best in old @best_times.by_window { @best_times.matches_or_beats(title, best) }
@@ -38,16 +34,13 @@ pub type App {
 pub fn App.new(take best_times: BestTimes) -> App {
   claim result.best_times == best_times
 
-  street_window = street.window(street.first_unwon(best_times))
-  App { screen: :menu(Menu(windows.kitchen)), street_window, best_times, metronome: Metronome() }
+  App { screen: :menu, menu: Menu(best_times), best_times, metronome: Metronome() }
 }
-
-pub fn App.listed_windows(self) -> List<Window> { windows.all + [@street_window] }
 
 // The round that's on the screen, whether it's the player's own, a par run or practice.
 pub fn Screen.shown_round(self) -> read Round? {
   match self {
-    :menu(_) => none
+    :menu => none
     :round(round) => round
     :watch(watch) => watch.round
     :practice(practice) => practice.round
@@ -96,7 +89,7 @@ pub fn App.apply(edit self, command: Command) {
         and practice.round.stands_as(watch.round)
         and @metronome == old @metronome
       :practice(_) => @is_waiting_at_handover()
-      else => @screen == old @screen and @metronome == old @metronome
+      else => @screen == old @screen and @menu == old @menu and @metronome == old @metronome
     }
   }
 
@@ -110,7 +103,7 @@ pub fn App.apply(edit self, command: Command) {
     after.handover == before.handover
   }
 
-  claim if old @screen is :practice(_) and command is :move(_) | :pause | :end_number {
+  claim if old @screen is :practice(_) and command is :move(_) | :pause | :on_list(_) {
     @screen is :practice(_)
   }
 
@@ -131,30 +124,31 @@ pub fn App.apply(edit self, command: Command) {
 
   match command {
     :move(move) => match edit @screen {
-      :menu(_) | :watch(_) => {}
+      :menu | :watch(_) => {}
       :round(round) => round.play(move)
       :practice(practice) => practice.play(move)
     }
     :pause => match edit @screen {
-      :menu(_) => {}
+      :menu => {}
       :round(round) => round.toggle_pause()
       :watch(watch) => watch.toggle_pause()
       :practice(practice) => practice.toggle_pause()
     }
-    :start => @start(:round(Round(@window())))
-    :start_next => @start(:round(Round(@window().next())))
-    :watch => @start(:watch(Watch(@window())))
-    :take_over => @take_over()
-    :leave => @screen = :menu(Menu(@window()))
-    :choose(places) => @screen = :menu(Menu(@listed_neighbor(places)))
-    :step_along_street(places) => if @window().number is some(number) {
-      @screen = :menu(Menu(street.window(street.neighbor(number, places))))
+    :start => @screen = :round(Round(@menu.chosen))
+    :start_next => {
+      @menu.choose_next()
+      @screen = :round(Round(@menu.chosen))
     }
-    :type_digit(digit) => if edit @screen is :menu(menu) { menu.type_digit(digit) }
-    :end_number => if edit @screen is :menu(menu) { menu.end_number() }
+    :watch => @screen = :watch(Watch(@menu.chosen))
+    :take_over => @take_over()
+    :leave => {
+      @screen = :menu
+      @menu.reset()
+    }
+    :on_list(step) => if @screen is :menu { @menu.apply(step) }
   }
 
-  if @window().number is not none { @street_window = @window() }
+  if command is :start | :start_next | :watch { @metronome.reset() }
   @record_any_win()
 }
 
@@ -186,7 +180,7 @@ pub fn App.tick(edit self) {
   }
 
   match edit @screen {
-    :menu(menu) => menu.tick()
+    :menu => @menu.tick()
     :round(round) => round.tick()
     :watch(watch) => watch.tick()
     :practice(practice) => practice.tick()
@@ -226,11 +220,6 @@ spec fn App.is_waiting_at_handover(self) -> Bool {
     and @metronome.since_tick == practice.handover.metronome.since_tick
 }
 
-fn App.start(edit self, take screen: Screen) {
-  @screen = screen
-  @metronome.reset()
-}
-
 // In practice, this takes over again at the same moment.
 fn App.take_over(edit self) {
   if @screen is :watch(watch) and not watch.round.is_over() {
@@ -244,21 +233,5 @@ fn App.take_over(edit self) {
 fn App.record_any_win(edit self) {
   if @screen is :round(round) and round.phase is :won {
     @best_times.record(round.window.title, round.time)
-  }
-}
-
-// Returns the window that's this many lines further down. After the last comes the first.
-fn App.listed_neighbor(self, places: Int) -> Window {
-  listed = @listed_windows()
-  line = listed.find(@window()) else panic("the window that's showing is always on the list")
-  listed[(line + places).floor_mod(listed.size)]
-}
-
-fn App.window(self) -> Window {
-  match @screen {
-    :menu(menu) => menu.chosen
-    :round(round) => round.window
-    :watch(watch) => watch.round.window
-    :practice(practice) => practice.round.window
   }
 }

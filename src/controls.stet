@@ -24,7 +24,7 @@ type Place = list | round | won_round | par_run
 
 fn place_of(screen: Screen) -> Place {
   match screen {
-    :menu(_) => :list
+    :menu => :list
     :watch(_) => :par_run
     :round(_) | :practice(_) => if screen.shown_round()?.phase is some(:won) {
       :won_round
@@ -39,10 +39,10 @@ table plain_action(key: Key, place: Place) -> Action {
   :escape or :char('q') | :list      => :quit
   :enter or :char(' ')  | :list      => :command(:start)
   :char('v')            | :list      => :command(:watch)
-  :up                   | :list      => :command(:choose(-1))
-  :down                 | :list      => :command(:choose(1))
-  :left                 | :list      => :command(:step_along_street(-1))
-  :right                | :list      => :command(:step_along_street(1))
+  :up                   | :list      => :command(:on_list(:along_list(-1)))
+  :down                 | :list      => :command(:on_list(:along_list(1)))
+  :left                 | :list      => :command(:on_list(:along_street(-1)))
+  :right                | :list      => :command(:on_list(:along_street(1)))
   _                     | :list      => digit_action(key)
   :escape               | _          => :command(:leave)
   :enter                | :par_run   => :command(:start)
@@ -64,7 +64,7 @@ table plain_action(key: Key, place: Place) -> Action {
 
 fn digit_action(key: Key) -> Action {
   if key is :char(character) and character.to_digit(10) is some(digit) {
-    :command(:type_digit(Digit(digit)))
+    :command(:on_list(:type_digit(Digit(digit))))
   } else {
     :nothing
   }

@@ -12,7 +12,7 @@ pub type Practice {
   // Whether the player has yet to start the clock.
   pub readonly is_waiting: Bool = true,
 }
-  claim @handover.round.phase is :paused
+  claim @handover.round.phase is :paused and @handover.round.window == @round.window
   claim if @is_waiting { @round == @handover.round }
 
   // Nothing that the player does changes the moment that they go back to.

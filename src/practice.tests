@@ -252,7 +252,7 @@ test "V, Esc and the next window forget the moment of taking over" {
   player.press("t")
   player.press(keys)
   plain.press(plain_keys)
-  expect player.app.screen == plain.app.screen
+  expect player.app.screen == plain.app.screen and player.app.menu == plain.app.menu
 }
 
 // ## Best times

@@ -12,7 +12,6 @@ import ./picture
 import ./practice { Practice }
 import ./round { Round }
 import ./watch { Watch }
-import ./windows { Window }
 
 pub const columns = grid.columns + 2
 pub const rows = grid.rows + 6
@@ -67,7 +66,7 @@ const menu_keys: [(Str, Str)] = [
 pub fn draw(app: App, palette: ColorSupport, last_save_failed: Bool) -> Frame {
   // A round's picture goes on the screen once, and then nothing is written in any of its rows.
   claim before Frame.put_frame(_, _, row, inside) {
-    if app.screen is not :menu(_) {
+    if app.screen is not :menu {
       Frame.put_frame never called
         and row == picture_top
         and last picture.paint returned painted
@@ -83,7 +82,7 @@ pub fn draw(app: App, palette: ColorSupport, last_save_failed: Bool) -> Frame {
 
   claim Frame.put_frame called
   claim before Frame.put(_, _, row, _, _) {
-    if app.screen is not :menu(_) and Frame.put_frame called {
+    if app.screen is not :menu and Frame.put_frame called {
       row < picture_top or row >= picture_top + grid.rows
     }
   }
@@ -93,7 +92,7 @@ pub fn draw(app: App, palette: ColorSupport, last_save_failed: Bool) -> Frame {
 
   var frame = Frame.new((columns, rows))
   match app.screen {
-    :menu(menu) => draw_menu(edit frame, menu, app, palette)
+    :menu => draw_menu(edit frame, app.menu, app.best_times, palette)
     :round(round) => draw_own_round(edit frame, round, app.best_times, palette)
     :watch(watch) => draw_watch(edit frame, watch, app.best_times, palette)
     :practice(practice) => draw_practice(edit frame, practice, app.best_times, palette)
@@ -106,12 +105,12 @@ pub fn draw(app: App, palette: ColorSupport, last_save_failed: Bool) -> Frame {
   frame
 }
 
-fn draw_menu(edit frame: Frame, menu: Menu, app: App, palette: ColorSupport) {
+fn draw_menu(edit frame: Frame, menu: Menu, best_times: BestTimes, palette: ColorSupport) {
   draw_window(
     edit frame,
     picture.paint_empty(Pane { moire: menu.preview }, menu.chosen.daylight, palette),
   )
-  card = menu_card(menu, app.listed_windows(), app.best_times)
+  card = menu_card(menu, best_times)
   frame.put_frame((columns - card.columns) / 2, (frame_bottom + 2 - card.rows) / 2, card)
   frame.put(
     1,
@@ -122,7 +121,8 @@ fn draw_menu(edit frame: Frame, menu: Menu, app: App, palette: ColorSupport) {
   draw_keys(edit frame, menu_keys)
 }
 
-fn menu_card(menu: Menu, listed: [Window], best_times: BestTimes) -> Frame {
+fn menu_card(menu: Menu, best_times: BestTimes) -> Frame {
+  listed = menu.listed()
   var card = Frame.new((41, listed.size + 5))
   card.put(9, 1, "RIDING THE INTERFERENCE", strong)
   card.put(23, 3, "Best        Par", faint)

@@ -7,6 +7,7 @@ import ./player { Player, shade_of }
 import ./typing {
   Presses, Room, down, enter, escape, keys_to_choose, kitchen_fall, up, window_called,
 }
+import ./windows
 
 // ## The lines around the window
 

@@ -73,7 +73,7 @@ fn take_key(edit app: App, has_room: Bool, is_escape_alone: Bool) -> Action {
 // Returns false to pass the key on to the event loop, which is what quits at Ctrl-C and suspends at
 // Ctrl-Z.
 fn carry_out(edit app: App, action: Action, has_room: Bool) -> Bool {
-  if action is not :command(:type_digit(_)) { app.apply(:end_number) }
+  if action is not :command(:on_list(:type_digit(_))) { app.apply(:on_list(:end_number)) }
   if action is :suspend { pause(edit app) }
   match action {
     :command(command) if has_room => app.apply(command)
@@ -90,7 +90,7 @@ fn pause(edit app: App) {
 }
 
 fn drift_menu(edit app: App) {
-  if app.screen is :menu(_) and ui.every("drift", drift_period) { app.tick() }
+  if app.screen is :menu and ui.every("drift", drift_period) { app.tick() }
 }
 
 // A timer only fires once, so each needs a new name.

@@ -152,13 +152,3 @@ const skylight = Window {
 
 // From the easiest to the hardest.
 pub const all: List<Window> = [kitchen, pantry, nursery, landing, bathroom, attic, skylight]
-
-// The street comes after the house, and after the street it all starts again.
-pub fn Window.next(self) -> Window {
-  if @number is some(number) {
-    return street.window(street.Number.of(number + 1) else return kitchen)
-  }
-
-  index = all.find(self) else panic("a window with no number is in the house")
-  if index + 1 < all.size { all[index + 1] } else { street.window(1) }
-}
