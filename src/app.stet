@@ -52,74 +52,29 @@ pub fn App.is_playing(self) -> Bool {
 }
 
 pub fn App.apply(edit self, command: Command) {
+  // Best times: only a win sets one, and never in watching or practice.
   claim @keeps_fair_times(old @best_times)
-
-  // A round gets just the move that was asked for, and no time passes.
-  claim if command is :move(_) | :pause {
-    Round.play.calls.size
-        == (if old @screen is :round(_) | :practice(_) and command is :move(_) { 1 } else { 0 })
-      and Round.tick never called
-  }
-
-  claim before Round.play(_, move) { command is not :move(_) or command == :move(move) }
-
-  // Other commands may play rounds of their own, to draw a street window. But the player's round is
-  // left as it was, or else starts afresh.
-  claim if command is not :move(_) | :pause and @screen is :round(own) {
-    @screen == old @screen or own.is_fresh()
-  }
-
-  // Neither watching nor practice changes a best time, and the player's moves do nothing to the
-  // run.
   claim if old @screen is :watch(_) | :practice(_) or command is :watch {
     @best_times == old @best_times
   }
 
-  claim if old @screen is :watch(_) and command is :move(_) { @screen == old @screen }
-
-  // A par run's round never becomes one that counts, even by way of practice. That starts afresh.
-  claim if old @screen is :watch(_) | :practice(_) and @screen is :round(own) { own.is_fresh() }
-
-  // Taking over moves nothing, collects nothing and takes no time. Going back gives the same
-  // moment.
-  claim if command is :take_over {
-    match old @screen {
-      :watch(watch) if watch.round.phase is :paused | :playing => @is_waiting_at_handover()
-        and @screen is :practice(practice)
-        and practice.round.stands_as(watch.round)
-        and @metronome == old @metronome
-      :practice(_) => @is_waiting_at_handover()
-      else => @screen == old @screen and @menu == old @menu and @metronome == old @metronome
-    }
+  // Screens: where each command leads. A round that counts always begins afresh, so it's never a
+  // par run's, and practice is forgotten as soon as its screen is left.
+  claim match command {
+    :move(_) | :pause => @screen.carries_on_from(old @screen, command)
+    :start | :start_next => @screen is :round(own) and own.is_fresh()
+    :watch => @screen is :watch(_)
+    :take_over => @has_taken_over(old self)
+    :leave => @screen is :menu
+    :on_list(_) => @screen == old @screen
   }
 
-  // No other command starts practice, and only a move or a pause plays it.
-  claim if command is not :take_over | :move(_) | :pause and @screen is :practice(_) {
-    @screen == old @screen
-  }
-
-  // The moment is kept for as long as the practice lasts, and then forgotten.
-  claim if old @screen is :practice(before) and @screen is :practice(after) {
-    after.handover == before.handover
-  }
-
-  claim if old @screen is :practice(_) and command is :move(_) | :pause | :on_list(_) {
-    @screen is :practice(_)
-  }
-
-  claim if command is :start | :start_next | :watch | :leave { @screen is not :practice(_) }
-
-  // A move or a pause carries on with the same round, at the same time.
-  claim if old @screen is :round(_) and command is :move(_) | :pause { @screen is :round(_) }
-  claim if old @screen is :round(before) | :practice(Practice { round: before, .. })
-      and command is :move(_) | :pause {
-    @screen is :round(after) | :practice(Practice { round: after, .. })
-      and after.window == before.window
-      and after.time == before.time
-      and after.pane.blind_rows == before.pane.blind_rows
-      and if command is :pause {
-        after.pane == before.pane and after.gnat == before.gnat and after.jam == before.jam
-      }
+  // Moves: the player's round or practice gets just the one that was asked for, and no tick.
+  claim before Round.play(_, move) { command is not :move(_) or command == :move(move) }
+  claim if command is :move(_) | :pause {
+    Round.play.calls.size
+        == (if old @screen is :round(_) | :practice(_) and command is :move(_) { 1 } else { 0 })
+      and Round.tick never called
   }
 
   match command {
@@ -209,6 +164,42 @@ spec fn App.keeps_fair_times(self, before: BestTimes) -> Bool {
     @best_times.is_after(before, round.window.title, round.time)
   } else {
     @best_times == before
+  }
+}
+
+// A move or a pause stays on its screen. Practice keeps its moment to go back to, and the player's
+// moves do nothing to a par run.
+spec fn Screen.carries_on_from(self, before: Screen, command: Command) -> Bool {
+  match before {
+    :menu => self is :menu
+    :round(earlier) => self is :round(round) and is_same_moment(round, earlier, command)
+    :watch(_) => self is :watch(_) and (command is :pause or self == before)
+    :practice(earlier) => self is :practice(practice)
+      and is_same_moment(practice.round, earlier.round, command)
+      and practice.handover == earlier.handover
+  }
+}
+
+// It's the same round at the same time, and a pause moves nothing in it.
+spec fn is_same_moment(after: Round, before: Round, command: Command) -> Bool {
+  after.window == before.window
+    and after.time == before.time
+    and after.pane.blind_rows == before.pane.blind_rows
+    and if command is :pause { after.stands_as(before) }
+}
+
+// Taking over moves nothing, collects nothing and takes no time. Going back gives the same moment.
+// Anywhere else, T does nothing.
+spec fn App.has_taken_over(self, before: App) -> Bool {
+  match before.screen {
+    :watch(watch) if watch.round.phase is :paused | :playing => @is_waiting_at_handover()
+      and @screen is :practice(practice)
+      and practice.round.stands_as(watch.round)
+      and @metronome == before.metronome
+    :practice(earlier) => @is_waiting_at_handover()
+      and @screen is :practice(practice)
+      and practice.handover == earlier.handover
+    else => @screen == before.screen and @menu == before.menu and @metronome == before.metronome
   }
 }
 
