@@ -1,7 +1,7 @@
 // Lays out what the terminal shows: a window in its frame, with lines of text above and below.
 import colors { ColorSupport }
 import extra/tui { Frame, Style }
-import ./app { App }
+import ./app { App, Screen }
 import ./best_times { BestTimes }
 import ./gauge
 import ./grid
@@ -9,9 +9,9 @@ import ./menu { Menu }
 import ./pane { Pane }
 import ./par
 import ./picture
-import ./practice { Practice }
 import ./round { Round }
 import ./watch { Watch }
+import ./windows { Window }
 
 pub const columns = grid.columns + 2
 pub const rows = grid.rows + 6
@@ -91,13 +91,14 @@ pub fn draw(app: App, palette: ColorSupport, last_save_failed: Bool) -> Frame {
   claim Frame.put_row never called and Frame.put_page never called
 
   var frame = Frame.new((columns, rows))
-  match app.screen {
-    :menu => draw_menu(edit frame, app.menu, app.best_times, palette)
-    :round(round) => draw_own_round(edit frame, round, app.best_times, palette)
-    :watch(watch) => draw_watch(edit frame, watch, app.best_times, palette)
-    :practice(practice) => draw_practice(edit frame, practice, app.best_times, palette)
+  match app.screen.shown_round() {
+    some(round) => draw_round(edit frame, round, app.best_times, palette)
+    none => draw_menu(edit frame, app.menu, app.best_times, palette)
   }
 
+  (text, style) = message(app.screen, app.best_times)
+  frame.put(1, message_row, text, style)
+  draw_keys(edit frame, app.screen)
   if last_save_failed {
     frame.put(21, frame_top, " Your best times couldn't be saved. ", bad)
   }
@@ -112,13 +113,6 @@ fn draw_menu(edit frame: Frame, menu: Menu, best_times: BestTimes, palette: Colo
   )
   card = menu_card(menu, best_times)
   frame.put_frame((columns - card.columns) / 2, (frame_bottom + 2 - card.rows) / 2, card)
-  frame.put(
-    1,
-    message_row,
-    "A gnat stands only on the dark bands. Get the jam before the blind does.",
-    plain,
-  )
-  draw_keys(edit frame, menu_keys)
 }
 
 fn menu_card(menu: Menu, best_times: BestTimes) -> Frame {
@@ -128,7 +122,7 @@ fn menu_card(menu: Menu, best_times: BestTimes) -> Frame {
   card.put(23, 3, "Best        Par", faint)
   for index, window in listed {
     (mark, style) = if window == menu.chosen { ("ж", chosen) } else { (" ", plain) }
-    (row, best) = (4 + index, best_times.by_window.get(window.title))
+    (row, best) = (4 + index, best_time(best_times, window))
     card.put(2, row, "{mark} {window.title}", style)
     card.put(20, row, best_text(best).pad_start(7), style)
     if window.par.is_met_by(best) { card.put(28, row, "★", good) }
@@ -138,65 +132,10 @@ fn menu_card(menu: Menu, best_times: BestTimes) -> Frame {
   card
 }
 
-fn draw_own_round(edit frame: Frame, round: Round, best_times: BestTimes, palette: ColorSupport) {
-  best = best_times.by_window.get(round.window.title)
-  draw_round(edit frame, round, best, palette)
-  (message, style) = round_message(round, best, after_loss: "Press R to try again.")
-  frame.put(1, message_row, message, style)
-  draw_round_keys(edit frame)
-}
-
-fn draw_practice(
-  edit frame: Frame,
-  practice: Practice,
-  best_times: BestTimes,
-  palette: ColorSupport,
-) {
-  best = best_times.by_window.get(practice.round.window.title)
-  draw_round(edit frame, practice.round, best, palette)
-  (message, style) = practice_message(practice, best)
-  frame.put(1, message_row, message, style)
-  draw_round_keys(edit frame)
-  draw_key_on_frame(edit frame, 2, "T", "go back")
-}
-
-fn draw_round_keys(edit frame: Frame) {
-  draw_keys(edit frame, round_keys)
-
-  // The row of keys is full, so this one goes just below the par.
-  draw_key_on_frame(edit frame, 66, "V", "watch")
-}
-
-fn draw_key_on_frame(edit frame: Frame, column: Int, key: Str, meaning: Str) {
-  frame.put(column, frame_top, " {key}", strong)
-  frame.put(column + 1 + key.char_count(), frame_top, " {meaning} ", faint)
-}
-
-fn draw_watch(edit frame: Frame, watch: Watch, best_times: BestTimes, palette: ColorSupport) {
-  draw_round(edit frame, watch.round, best_times.by_window.get(watch.round.window.title), palette)
-  draw_run(edit frame, watch)
-  (message, style) = watch_message(watch.round)
-  frame.put(1, message_row, message, style)
-  draw_keys(edit frame, if watch.round.is_over() { watch_keys } else { take_over_key + watch_keys })
-}
-
-// Writes the latest beats along the bottom edge. A key lights up as it's pressed, and goes out
-// before the next beat, so that each of a row of Ds can be seen.
-fn draw_run(edit frame: Frame, watch: Watch) {
-  frame.put(1, frame_bottom, " Watching".pad_end(grid.columns), chosen)
-  beats = watch.beats_so_far().last_items(beats_shown)
-  is_fresh = watch.ticks_into_beat() < par.ticks_per_beat - 1
-  for index, beat in beats {
-    is_lit = is_fresh and index == beats.size - 1
-    style = if beat is none { faint } else if is_lit { pressed } else { plain }
-    frame.put(13 + 2 * index, frame_bottom, "{par.symbol(beat)}", style)
-  }
-}
-
 // Nothing is written over the window, so every cell of it can always be seen.
-fn draw_round(edit frame: Frame, round: Round, best: Duration?, palette: ColorSupport) {
+fn draw_round(edit frame: Frame, round: Round, best_times: BestTimes, palette: ColorSupport) {
   draw_window(edit frame, picture.paint(round, palette))
-  draw_status(edit frame, round, best)
+  draw_status(edit frame, round, best_time(best_times, round.window))
   frame.put(1, gauge_row, gauge.describe(round.pane.moire), Style { color: :cyan })
 }
 
@@ -226,28 +165,36 @@ fn draw_status(edit frame: Frame, round: Round, best: Duration?) {
   frame.put(67, 0, "Par {stopwatch(round.window.par.time)}", plain)
 }
 
-fn round_message(round: Round, best: Duration?, after_loss: Str) -> (Text, Style) {
-  match round.phase {
-    :paused if round.time > 0s => ("Paused. Any move carries on.", strong)
-    :paused | :playing => (round.window.hint, plain)
-    :won if best == round.time => (
-      "All the jam in {stopwatch(round.time)}, your best time! Press Enter for the next window.",
-      good,
+fn message(screen: Screen, best_times: BestTimes) -> (Text, Style) {
+  match screen {
+    :menu => ("A gnat stands only on the dark bands. Get the jam before the blind does.", plain)
+    :round(round) => round_message(
+      round,
+      after_time: if best_time(best_times, round.window) == round.time {
+        ", your best time!"
+      } else {
+        "!"
+      },
+      after_loss: "Press R to try again.",
     )
-    :won => ("All the jam in {stopwatch(round.time)}! Press Enter for the next window.", good)
-    :fell => ("The gnat fell out of the window. {after_loss}", bad)
-    :blind_came_down => ("The blind came down on the jam. {after_loss}", bad)
+    :practice(practice) if practice.is_waiting => ("Your turn. Any move carries on.", strong)
+    :practice(practice) => round_message(
+      practice.round,
+      after_time: ", as practice.",
+      after_loss: "Press T to go back, or R to start again.",
+    )
+    :watch(watch) => watch_message(watch.round)
   }
 }
 
-fn practice_message(practice: Practice, best: Duration?) -> (Text, Style) {
-  round = practice.round
-  if practice.is_waiting {
-    ("Your turn. Any move carries on.", strong)
-  } else if round.phase is :won {
-    ("All the jam in {stopwatch(round.time)}, as practice. Press Enter for the next window.", good)
-  } else {
-    round_message(round, best, after_loss: "Press T to go back, or R to start again.")
+fn round_message(round: Round, after_time: Str, after_loss: Str) -> (Text, Style) {
+  match round.phase {
+    :paused if round.time > 0s => ("Paused. Any move carries on.", strong)
+    :paused | :playing => (round.window.hint, plain)
+    :won =>
+      ("All the jam in {stopwatch(round.time)}{after_time} Press Enter for the next window.", good)
+    :fell => ("The gnat fell out of the window. {after_loss}", bad)
+    :blind_came_down => ("The blind came down on the jam. {after_loss}", bad)
   }
 }
 
@@ -261,13 +208,55 @@ fn watch_message(round: Round) -> (Text, Style) {
   }
 }
 
-fn draw_keys(edit frame: Frame, keys: [(Str, Str)]) {
+fn draw_keys(edit frame: Frame, screen: Screen) {
+  match screen {
+    :menu => draw_row_of_keys(edit frame, menu_keys)
+    :round(_) | :practice(_) => {
+      draw_row_of_keys(edit frame, round_keys)
+
+      // The row of keys is full, so these go on the window's frame.
+      draw_key_on_frame(edit frame, 66, "V", "watch")
+      if screen is :practice(_) { draw_key_on_frame(edit frame, 2, "T", "go back") }
+    }
+    :watch(watch) => {
+      draw_row_of_keys(
+        edit frame,
+        if watch.round.is_over() { watch_keys } else { take_over_key + watch_keys },
+      )
+      draw_run(edit frame, watch)
+    }
+  }
+}
+
+fn draw_row_of_keys(edit frame: Frame, keys: [(Str, Str)]) {
   var column = 1
   for (key, meaning) in keys {
     frame.put(column, keys_row, key, strong)
     frame.put(column + key.char_count() + 1, keys_row, meaning, faint)
     column += "{key} {meaning}  ".char_count()
   }
+}
+
+fn draw_key_on_frame(edit frame: Frame, column: Int, key: Str, meaning: Str) {
+  frame.put(column, frame_top, " {key}", strong)
+  frame.put(column + 1 + key.char_count(), frame_top, " {meaning} ", faint)
+}
+
+// Writes the latest beats along the bottom edge. A key lights up as it's pressed, and goes out
+// before the next beat, so that each of a row of Ds can be seen.
+fn draw_run(edit frame: Frame, watch: Watch) {
+  frame.put(1, frame_bottom, " Watching".pad_end(grid.columns), chosen)
+  beats = watch.beats_so_far().last_items(beats_shown)
+  is_key_down = watch.ticks_into_beat() < par.ticks_per_beat - 1
+  for index, beat in beats {
+    is_lit = is_key_down and index == beats.size - 1
+    style = if beat is none { faint } else if is_lit { pressed } else { plain }
+    frame.put(13 + 2 * index, frame_bottom, "{par.symbol(beat)}", style)
+  }
+}
+
+fn best_time(best_times: BestTimes, window: Window) -> Duration? {
+  best_times.by_window.get(window.title)
 }
 
 fn best_text(best: Duration?) -> Text { best.map(time => stopwatch(time)) else "-" }

@@ -10,7 +10,7 @@ pub fn Watch.new(window: Window) -> Watch {
   claim result.round.window == window and result.round.time == 0s
 
   var watch = Watch { round: Round(window) }
-  watch.press_any_key()
+  watch.press_due_key()
   watch
 }
 
@@ -26,7 +26,7 @@ pub fn Watch.tick(edit self) {
 
   if @round.phase is not :playing { return }
   @round.tick()
-  @press_any_key()
+  @press_due_key()
 }
 
 pub fn Watch.beats_so_far(self) -> [Beat] { @round.window.par.run.first_items(@beat() + 1) }
@@ -35,7 +35,7 @@ pub fn Watch.ticks_into_beat(self) -> Int { @round.time / tick_length % ticks_pe
 
 fn Watch.beat(self) -> Int { @round.time / tick_length / ticks_per_beat }
 
-fn Watch.press_any_key(edit self) {
+fn Watch.press_due_key(edit self) {
   if @ticks_into_beat() == 0 and @round.window.par.run.get(@beat()) is some(some(move)) {
     @round.play(move)
   }
