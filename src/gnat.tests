@@ -1,5 +1,5 @@
+import ./house
 import ./moire { Mesh, Moire }
-import ./windows
 
 fn pane_with(front: Mesh) -> Pane {
   Pane { moire: Moire { back: Mesh { spacing: 1000 }, front } }
@@ -134,7 +134,7 @@ test "a climbing gnat goes left if the footing is as near on each side" {
 
 test "in no window does a band that moves less than a row drop the gnat, away from the frame" {
   set_time_limit(120s)
-  start = windows.all[each(0..windows.all.size)].moire
+  start = house.all[each(0..house.all.size)].moire
   for turn in -20..=20 {
     before = Pane { moire: start.turned(turn - start.turn()) }
     travel = before.moire.band_travel() else continue

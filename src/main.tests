@@ -3,9 +3,9 @@
 import tasks
 import server/scenarios { read_file, run_command }
 import ./game { file_with, press, saved_file, screen_of, start_game, type_par_run, wait_for }
+import ./house
 import ./search
 import ./typing { ctrl_c, enter, escape, key_for, window_called }
-import ./windows
 
 // Runs the scene on a simulated machine that has the game installed.
 pub fn on_machine(settings: [Str] = [], scene: fn()) {
@@ -46,7 +46,7 @@ test "Ctrl-C ends the game with 130" with scenarios {
 
 test "typing four keys a second wins each window in turn, and saves its time" with scenarios {
   set_time_limit(120s)
-  wins = windows.all.map(window => search.find_a_win(window) else panic("no win was found"))
+  wins = house.all.map(window => search.find_a_win(window) else panic("no win was found"))
   on_machine(() => {
     game = start_game()
     var times = List<(Text, Int)>()
@@ -69,7 +69,7 @@ test "typing each par run wins the house, and goes on to the street" with scenar
   set_time_limit(120s)
   on_machine(() => {
     game = start_game()
-    for window in windows.all + [window_called("No. 1")] {
+    for window in house.all + [window_called("No. 1")] {
       press(game, enter, window.hint)
       type_par_run(game, window)
       wait_for(game, "All the jam in {window.par.time.float_seconds().to_fixed(2)} s")

@@ -1,5 +1,6 @@
 // The list of windows, and the order that they're played in: the house, and then the street.
 import ./best_times { BestTimes }
+import ./house
 import ./moire { Moire }
 import ./street
 import ./windows { Window }
@@ -21,10 +22,10 @@ pub type Menu {
 
 pub fn Menu.new(best_times: BestTimes) -> Menu {
   street_window = street.window(street.first_unwon(best_times))
-  Menu { chosen: windows.kitchen, preview: windows.kitchen.moire, street_window }
+  Menu { chosen: house.kitchen, preview: house.kitchen.moire, street_window }
 }
 
-pub fn Menu.listed(self) -> List<Window> { windows.all + [@street_window] }
+pub fn Menu.listed(self) -> List<Window> { house.all + [@street_window] }
 
 pub fn Menu.tick(edit self) { @preview = @preview.slid(1) }
 
@@ -64,11 +65,11 @@ fn Menu.listed_neighbor(self, places: Int) -> Window {
 // The street comes after the house, and after the street it all starts again.
 fn window_after(window: Window) -> Window {
   if window.number is some(number) {
-    return street.window(street.Number.of(number + 1) else return windows.kitchen)
+    return street.window(street.Number.of(number + 1) else return house.kitchen)
   }
 
-  index = windows.all.find(window) else panic("a window with no number is in the house")
-  if index + 1 < windows.all.size { windows.all[index + 1] } else { street.window(1) }
+  index = house.all.find(window) else panic("a window with no number is in the house")
+  if index + 1 < house.all.size { house.all[index + 1] } else { street.window(1) }
 }
 
 fn with_digit(typed: street.Number?, digit: Digit) -> street.Number? {

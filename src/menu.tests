@@ -10,7 +10,7 @@ import ./typing {
 test "the menu lists every window, in front of bands that drift" {
   var player = Player()
   before = player.frame().text()
-  expect windows.all.all(window => before.contains(window.title))
+  expect house.all.all(window => before.contains(window.title))
 
   player.wait(10)
   expect player.frame().text() != before

@@ -1,18 +1,19 @@
 import ./gnat { Gnat }
+import ./house
 
 fn glyph_at(round: Round, cell: Cell) -> Char {
   paint(round, :true_color).text().lines()[cell.row].char_list()[cell.column]
 }
 
 test "it shows the gnat on its band, and each drop of jam" {
-  round = Round(windows.kitchen)
+  round = Round(house.kitchen)
   expect glyph_at(round, Cell(8, 10)) == 'ж' and glyph_at(round, Cell(8, 11)) == '▓'
   expect round.jam.all(drop => glyph_at(round, drop) == '●')
   expect paint(round, :true_color).text().count("●") == round.jam.size
 }
 
 test "the blind hides the rows that it covers" {
-  var round = Round(windows.Window { ..windows.kitchen, blind_delay: 0s })
+  var round = Round(windows.Window { ..house.kitchen, blind_delay: 0s })
   round.play(:hop)
   for _ in 0..25 { round.tick() }
   lines = paint(round, :true_color).text().lines().map(line => "{line}")
@@ -28,7 +29,7 @@ test "a gnat that's put on any cell of the picture stays there just if that's da
   moves: List<round.Move>,
   ticks: u8,
 ) {
-  var played = Round(windows.Window { ..windows.kitchen, jam: [Cell(70, 12)], blind_delay: 4s })
+  var played = Round(windows.Window { ..house.kitchen, jam: [Cell(70, 12)], blind_delay: 4s })
   for move in moves { played.play(move) }
   for _ in 0..ticks { played.tick() }
 

@@ -3,13 +3,13 @@ import tasks
 import server/scenarios { read_file, write_file }
 import ./best_times { BestTimes }
 import ./game { kitchen_in, press, saved_file, screen_of, shows, start_game }
+import ./house
 import ./main { on_machine }
 import ./player { Player }
 import ./typing {
   Presses, Room, ctrl_z, down, enter, escape, keys_to_choose, kitchen_fall, left, right, up,
   window_called,
 }
-import ./windows
 
 const your_turn = "Your turn. Any move carries on."
 
@@ -32,7 +32,7 @@ test "T hands me the window as it stands, and the run presses no more" {
   player.press("p")
   player.wait(5)
   player.expect_gnat_at(38, 7)
-  player.expect_to_see(["Time 2.40 s", "Slide 0.42 mm", windows.kitchen.hint])
+  player.expect_to_see(["Time 2.40 s", "Slide 0.42 mm", house.kitchen.hint])
 }
 
 test "a gnat that I take over in the middle of a hop finishes it" {
@@ -90,7 +90,7 @@ test "T does nothing once the run has ended, and on the list it only ends a numb
 }
 
 test "the rest of a run's keys win in its par, wherever I take over" {
-  window = each(windows.all + [window_called("No. 999")])
+  window = each(house.all + [window_called("No. 999")])
   var watcher = Player.watching(window.title, 0s)
   while watcher.app.is_playing() {
     var app = copy watcher.app, tick = watcher.round().time / 80ms

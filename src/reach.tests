@@ -1,11 +1,11 @@
 import ./exploring { cells_visited }
+import ./house
 import ./moire { Mesh }
-import ./windows
 
 test "a gnat on Kitchen's floor gets no higher than a hop" {
-  reach = Reach(windows.kitchen.moire, windows.kitchen.start)
+  reach = Reach(house.kitchen.moire, house.kitchen.start)
   expect reach.could_collect(Cell(75, 7)) and not reach.could_collect(Cell(8, 6))
-  expect windows.kitchen.jam.map(drop => reach.could_collect(drop)) == [true, false, false, true]
+  expect house.kitchen.jam.map(drop => reach.could_collect(drop)) == [true, false, false, true]
 }
 
 type Near = Int where -16 <= it <= 16

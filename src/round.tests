@@ -1,14 +1,14 @@
+import ./house
+
 // The gnat starts on a level band, at column 8 of row 10.
-fn round_with(jam: List<Cell>) -> Round {
-  Round(Window { ..windows.kitchen, jam, blind_delay: 2s })
-}
+fn round_with(jam: List<Cell>) -> Round { Round(Window { ..house.kitchen, jam, blind_delay: 2s }) }
 
 fn Round.wait(edit self, time: Duration) {
   for _ in 0..time / tick_length { @tick() }
 }
 
 test "the clock starts at the first move, and stops for a pause" {
-  var round = Round(windows.kitchen)
+  var round = Round(house.kitchen)
   round.wait(2s)
   expect round.time == 0s
 
@@ -56,7 +56,7 @@ test "the round is lost when the blind covers a drop, just as the countdown ends
 }
 
 test "a gnat that has hopped into the bottom of a band rides it up" {
-  var round = Round(windows.kitchen)
+  var round = Round(house.kitchen)
   round.play(:head(:right))
   round.wait(tick_length * 30)
   round.play(:head(:still))
@@ -74,7 +74,7 @@ test "a gnat that has hopped into the bottom of a band rides it up" {
 }
 
 test "riding a band out of the bottom loses the round" {
-  var round = Round(windows.kitchen)
+  var round = Round(house.kitchen)
   for _ in 0..16 { round.play(:slide(:back)) }
   expect round.gnat.cell.row == 16  // This is the lowest row that has a cell below it.
 
@@ -91,7 +91,7 @@ test "undoing slides restores the meshes, in whatever order" (notches: List<Notc
     round.play(:slide(if notch is :back { :forward } else { :back }))
   }
 
-  expect round.pane.moire == windows.kitchen.moire
+  expect round.pane.moire == house.kitchen.moire
 }
 
 test "the gnat reaches one column to each side, and no further" {
@@ -112,7 +112,7 @@ test "a diagonal step reaches no further than a straight one" {
 }
 
 test "walking up a ramp collects the jam that lies along it" {
-  (window, drops) = each((windows.all[1], 3), (windows.all[3], 4))
+  (window, drops) = each((house.all[1], 3), (house.all[3], 4))
   var round = Round(window)
   round.play(:head(:right))
   round.wait(5s)

@@ -10,9 +10,9 @@ import ./game {
   WayOut, file_with, kitchen_in, press, quit, saved_file, screen_of, shows, spaced_out, start_game,
   type_par_run, wait_for, win_kitchen,
 }
+import ./house
 import ./main { on_machine }
 import ./typing { ctrl_c, ctrl_z, enter, escape, kitchen_fall }
-import ./windows
 
 // ## At each new best time
 
@@ -55,7 +55,7 @@ test "a win that ties my best time is called the best, and writes nothing" with 
     write_file(saved_file, saved)
     game = start_game()
     game.type_text(enter)
-    type_par_run(game, windows.kitchen)
+    type_par_run(game, house.kitchen)
     wait_for(game, "All the jam in 10.56 s, your best time!")
     expect WayOut.ctrl_c.end(game) == 130 and read_file(saved_file) == saved
   })
@@ -68,7 +68,7 @@ test "a time for a window that doesn't exist isn't shown, and stays in the file"
     expect not shows(game, "Cellar")
 
     game.type_text(enter)
-    type_par_run(game, windows.kitchen)
+    type_par_run(game, house.kitchen)
     wait_for(game, "All the jam in 10.56 s")
     expect read_file(saved_file) == file_with([("Kitchen", 10_560), ("Cellar", 5000)])
   })
@@ -219,7 +219,7 @@ test "a best time is put back in a file that an older copy has replaced" with sc
   on_machine(() => {
     game = start_game()
     game.type_text(enter)
-    type_par_run(game, windows.kitchen)
+    type_par_run(game, house.kitchen)
     wait_for(game, "All the jam in 10.56 s")
     write_file(saved_file, file_with([("Kitchen", copied), ("Attic", 20_000)]))
     expect quit(game) == 0

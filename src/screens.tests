@@ -2,12 +2,12 @@
 import tasks
 import server/scenarios { HostProcess }
 import ./game { press, screen_of, start_game, wait_for }
+import ./house
 import ./main { on_machine }
 import ./player { Player, shade_of }
 import ./typing {
   Presses, Room, down, enter, escape, keys_to_choose, kitchen_fall, up, window_called,
 }
-import ./windows
 
 // ## The lines around the window
 
@@ -216,7 +216,7 @@ test "every kind of terminal shows just the supporting cells as dark" with scena
   setting = each("COLORTERM=truecolor", "TERM=xterm-256color", "TERM=xterm", "NO_COLOR=1")
   on_machine([setting], () => {
     game = start_game()
-    for window in windows.all {
+    for window in house.all {
       press(game, enter, window.hint)
       expect_picture_of(game, Pane { moire: window.moire })
       game.type_text(escape)
@@ -237,7 +237,7 @@ test "the terminal keeps up with the bands, late into a round" with scenarios {
   on_machine(["COLORTERM=truecolor"], () => {
     game = start_game()
     game.type_text(enter)
-    var moire = windows.kitchen.moire
+    var moire = house.kitchen.moire
     for _ in 0..4 {
       game.type_text("dds")
       moire = moire.slid(2).turned(-1)

@@ -1,5 +1,6 @@
 // What the tests type: the bytes that a terminal sends for each key, and the keys that choose each
 // window.
+import ./house
 import ./round { Move }
 import ./street
 import ./windows { Window }
@@ -47,7 +48,7 @@ pub table Room | title: Str {
   skylight     | "Skylight"
 }
 
-expect Room.all.map(room => "{room.title}") == windows.all.map(window => window.title)
+expect Room.all.map(room => "{room.title}") == house.all.map(window => window.title)
 
 // This starts from the list, with Kitchen chosen.
 pub fn keys_to_choose(title: Str) -> Text {
@@ -57,7 +58,7 @@ pub fn keys_to_choose(title: Str) -> Text {
 
 pub fn window_called(title: Str) -> Window {
   if title.strip_prefix("No. ")?.to_int() is some(number) { return street.window(number) }
-  windows.all.first_where(window => window.title == title) else panic("no such window")
+  house.all.first_where(window => window.title == title) else panic("no such window")
 }
 
 // This rides Kitchen's first band out of the bottom, and the gnat falls within three ticks.
