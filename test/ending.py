@@ -1,40 +1,24 @@
 #!/usr/bin/env python3
 """However the built program ends, it puts the terminal back as it was."""
 import os
-import pty
-import select
 import signal
-import subprocess
 import termios
 
-LEAVE_FULL_SCREEN = b"\x1b[?1049l"
-
-
-def wait_for(keyboard, text):
-    output = b""
-    while text not in output:
-        assert select.select([keyboard], [], [], 20)[0], f"it didn't show {text}"
-        output += os.read(keyboard, 65536)
+from game import LEAVE_FULL_SCREEN, Game
 
 
 def check(end, exit_code):
-    keyboard, terminal = pty.openpty()
-    termios.tcsetwinsize(terminal, (24, 80))
-    modes = termios.tcgetattr(terminal)
-    environment = {"HOME": os.getcwd(), "TERM": "xterm-256color"}
-    game = subprocess.Popen(os.environ["PROGRAM"], stdin=terminal, stdout=terminal, env=environment)
-    try:
-        wait_for(keyboard, b"INTERFERENCE")
-        assert termios.tcgetattr(terminal) != modes
+    with Game() as game:
+        modes = termios.tcgetattr(game.terminal)
+        game.start(env={"HOME": os.getcwd(), "TERM": "xterm-256color"})
+        assert termios.tcgetattr(game.terminal) != modes
 
-        end(game, keyboard)
-        wait_for(keyboard, LEAVE_FULL_SCREEN)
-        assert game.wait(20) == exit_code
-        assert termios.tcgetattr(terminal) == modes
-    finally:
-        game.kill()
+        end(game)
+        assert game.wait_for_exit() == exit_code
+        assert LEAVE_FULL_SCREEN in game.output
+        assert termios.tcgetattr(game.terminal) == modes
 
 
-check(lambda game, keyboard: os.write(keyboard, b"\x1b"), 0)
-check(lambda game, keyboard: os.write(keyboard, b"\x03"), 130)
-check(lambda game, keyboard: game.terminate(), -signal.SIGTERM)
+check(lambda game: game.press("\x1b"), 0)
+check(lambda game: game.press("\x03"), 130)
+check(lambda game: game.process.terminate(), -signal.SIGTERM)

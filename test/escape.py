@@ -20,8 +20,7 @@ def press_during_stall(game, *bursts):
     game.read_for(0.5)
 
 
-game = Game()
-try:
+with Game() as game:
     game.start()
     game.press("\r")
     game.wait_for("Jam 0/4")
@@ -35,5 +34,3 @@ try:
     press_during_stall(game, ESCAPE)
     game.wait_for("quit")
     assert game.process.poll() is None
-finally:
-    game.process.kill()

@@ -4,9 +4,8 @@
 The advice on limits comes from Stet's runtime, and a simulated machine doesn't show it."""
 import itertools
 import os
-from concurrent.futures import ThreadPoolExecutor
 
-from game import Game
+from game import LEAVE_FULL_SCREEN, Game, check_all
 
 TIMES = '{"milliseconds":{"Kitchen":8400}}'
 REFUSAL = "it's a link out of its folder, so link the folder instead"
@@ -64,11 +63,10 @@ def make_link(game, real, text, route):
 
 
 def check(is_folder_linked, target, spelling, route, is_during_game):
-    game = Game()
-    real = make_folder(game, is_folder_linked)
-    text = SPELLINGS[spelling](real, os.path.dirname(game.times_file), target)
     leads_out = target.startswith("..")
-    try:
+    with Game() as game:
+        real = make_folder(game, is_folder_linked)
+        text = SPELLINGS[spelling](real, os.path.dirname(game.times_file), target)
         if is_during_game:
             write(game.times_file)
             game.start()
@@ -85,7 +83,7 @@ def check(is_folder_linked, target, spelling, route, is_during_game):
             game.press("\x03")
 
         exit_code = game.wait_for_exit()
-        said = game.output.decode(errors="replace").split("\x1b[?1049l")[-1]
+        said = game.output.split(LEAVE_FULL_SCREEN)[-1].decode(errors="replace")
         verb = "save the best times:" if is_during_game else "read"
         refusal = f"interference: can't {verb} {game.times_file}: {REFUSAL}\r\n"
         assert (exit_code, said) == ((1, refusal) if leads_out else (130, "")), (exit_code, said)
@@ -97,8 +95,6 @@ def check(is_folder_linked, target, spelling, route, is_during_game):
         else:
             with open(game.times_file) as file:
                 assert file.read() == TIMES
-    finally:
-        game.close()
 
 
 routes = ["directly", "by a link to the file", "by a link to its folder"]
@@ -106,8 +102,4 @@ cases = list(itertools.product([False, True], TARGETS, SPELLINGS, routes, [False
 
 # street.py runs beside this and times the game, so it comes first.
 os.nice(19)
-with ThreadPoolExecutor(8) as pool:
-    runs = [pool.submit(check, *case) for case in cases]
-
-failures = [f"{case}: {run.exception()!r}" for case, run in zip(cases, runs) if run.exception()]
-assert not failures, f"{len(failures)} of {len(cases)} failed:\n" + "\n".join(failures)
+check_all(check, cases, at_once=8)

@@ -7,19 +7,16 @@ import re
 import signal
 import termios
 import time
-from concurrent.futures import ThreadPoolExecutor
 
-from game import Game
+from game import Game, check_all
 
 
 def win_kitchen(game):
     """Returns the time in milliseconds."""
     for jam, keys in enumerate(["\r\x1b[C", "d" * 10, "d" * 6], start=1):
         game.press(keys)
-        end = time.monotonic() + 20
-        while not re.search(rb"\x1b\[1;20H(\x1b\[0m)?%d" % jam, game.output):
-            assert time.monotonic() < end, f"it didn't show Jam {jam}/4"
-            game.read_for(0.02)
+        count = rb"\x1b\[1;20H(\x1b\[0m)?%d" % jam
+        game.wait_until(lambda: re.search(count, game.output), f"it didn't show Jam {jam}/4")
 
     game.press("a" * 24)
     game.wait_for("Press Enter")
@@ -36,27 +33,9 @@ def fail_to_save(game):
 
 def remove_after_saving(game):
     milliseconds = win_kitchen(game)
-    end = time.monotonic() + 20
-    while not os.path.exists(game.times_file):
-        assert time.monotonic() < end, "it didn't save"
-        game.read_for(0.02)
-
+    game.wait_until(lambda: os.path.exists(game.times_file), "it didn't save")
     os.remove(game.times_file)
     return milliseconds
-
-
-def check(lose_time, stall, ending):
-    game = Game()
-    try:
-        game.start(start_new_session=True)
-        milliseconds = lose_time(game)
-        stall(game)
-        game.process.send_signal(ending)
-        assert game.process.wait(40) == -ending
-        with open(game.times_file) as saved:
-            assert json.load(saved) == {"milliseconds": {"Kitchen": milliseconds}}
-    finally:
-        game.process.kill()
 
 
 def stop_reading_the_menu(game):
@@ -80,20 +59,24 @@ def stop_output(is_in_menu, key):
     return stall
 
 
+losses = {"a failed save": fail_to_save, "a removed file": remove_after_saving}
 stalls = {"an unread menu": stop_reading_the_menu}
 for is_in_menu, key in itertools.product([False, True], ["", "q", "\x1b", "\x03", "\x1a"]):
     place = "the menu" if is_in_menu else "a won round"
     stalls[f"{key!r} in {place}"] = stop_output(is_in_menu, key)
 
-# Each game spends most of its time waiting, so all of one loss's stalls run at once.
-losses = [fail_to_save, remove_after_saving]
-cases = list(itertools.product(losses, stalls, [signal.SIGTERM, signal.SIGHUP]))
-with ThreadPoolExecutor(len(cases) // len(losses)) as pool:
-    runs = [pool.submit(check, loss, stalls[name], ending) for loss, name, ending in cases]
 
-failures = [
-    f"{loss.__name__}, {name}, {ending.name}: {run.exception()!r}"
-    for (loss, name, ending), run in zip(cases, runs)
-    if run.exception()
-]
-assert not failures, f"{len(failures)} of {len(cases)} failed:\n" + "\n".join(failures)
+def check(loss, stall, ending):
+    with Game() as game:
+        game.start(start_new_session=True)
+        milliseconds = losses[loss](game)
+        stalls[stall](game)
+        game.process.send_signal(ending)
+        assert game.process.wait(40) == -ending
+        with open(game.times_file) as saved:
+            assert json.load(saved) == {"milliseconds": {"Kitchen": milliseconds}}
+
+
+# Each game spends most of its time waiting, so all of one loss's stalls run at once.
+cases = list(itertools.product(losses, stalls, [signal.SIGTERM, signal.SIGHUP]))
+check_all(check, cases, at_once=len(cases) // len(losses))

@@ -25,8 +25,7 @@ def shows_in_time(game, keys, text, undo):
         tries.append(seconds_to_show(game, keys, text))
 
 
-game = Game()
-try:
+with Game() as game:
     game.start()
     shows_in_time(game, "999", "ж No. 999 ", undo=("\x1b[C", "ж No. 1 "))
     for number in range(1, 1000):
@@ -39,5 +38,3 @@ try:
             shows_in_time(game, "t", "go back", undo=("v", "Watching"))
             game.press("\x1b")
             game.wait_for("quit")
-finally:
-    game.process.kill()

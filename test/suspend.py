@@ -8,7 +8,7 @@ import sys
 import termios
 import time
 
-from game import Game
+from game import LEAVE_FULL_SCREEN, Game
 
 
 def start_as_job(game):
@@ -27,13 +27,11 @@ def start_as_job(game):
 
 def suspend(game):
     game.press("\x1a")
-    end = time.monotonic() + 20
-    while not os.waitid(os.P_PID, game.process.pid, os.WSTOPPED | os.WNOHANG):
-        assert time.monotonic() < end, "it didn't stop"
-        game.read_for(0.02)
-
+    game.wait_until(
+        lambda: os.waitid(os.P_PID, game.process.pid, os.WSTOPPED | os.WNOHANG), "it didn't stop"
+    )
     game.read_for(0.1)
-    assert b"\x1b[?1049l" in game.output and b"\x1b[?25h" in game.output
+    assert LEAVE_FULL_SCREEN in game.output and b"\x1b[?25h" in game.output
 
 
 def resume(game):
@@ -47,9 +45,8 @@ def resume(game):
 if os.fork():
     sys.exit(os.waitstatus_to_exitcode(os.wait()[1]))
 
-game = Game()
-modes = termios.tcgetattr(game.terminal)
-try:
+with Game() as game:
+    modes = termios.tcgetattr(game.terminal)
     start_as_job(game)
     game.press("\r")
     game.wait_for("Jam 0/4")
@@ -72,5 +69,3 @@ try:
         assert 0 < clocks[-1] <= at_most
 
     assert clocks[0] == clocks[1]
-finally:
-    game.process.kill()
