@@ -57,9 +57,9 @@ These are the ones that neither SPEC.md nor README.md gives.
   says "Press T to go back, or R to start again.", where any other says "Press R to try again."
 
 ### The file of times
-- If it can't be read at the start, the game names it once, gives the reason and exits with 1. For a link
-  out of its folder, even one that's made later or leads to nothing, the reason is one line, which says
-  to link the folder instead.
+- If it can't be read at the start, the game names it once, gives the reason, leaves it alone and exits
+  with 1. For a link out of its folder, even one that's made later or leads to nothing, the reason is one
+  line, which says to link the folder instead.
 - A game takes in other games' times whenever its clock stops, and each second while it's stopped. If it
   can't read the file then, it carries on with the times that it has.
 - The game saves again at Ctrl-Z, on quitting and at a signal. Every save adds just the times that the
